@@ -1,0 +1,68 @@
+// A frame that's full of honey, and its patches.
+import ./frame { Cell, Frame }
+import ./honey { Honey }
+
+// No cell is ever left empty.
+pub type Comb { pub readonly frame: Frozen<Frame>, pub readonly cells: List<Honey> }
+  claim @cells.size == @frame.places.size
+
+// Returns none unless there's honey for each cell.
+pub fn Comb.of(take frame: Frame, take cells: List<Honey>) -> Comb? {
+  if cells.size != frame.places.size { return none }
+  Comb { frame: Frozen.of(frame), cells }
+}
+
+spec fn Comb.are_touching(self, a: Cell, b: Cell) -> Bool {
+  @frame.places[a].touches(@frame.places[b])
+}
+
+// Whether `patch` lists exactly the cells that are joined to `start` by honey of its kind.
+pub spec fn Comb.is_patch(self, patch: [Cell], start: Cell) -> Bool {
+  patch.size > 0
+    and patch[0] == start
+    // It's pure.
+    and every cell in patch { cell < @cells.size and @cells[cell] == @cells[start] }
+    // No cell is counted twice.
+    and every later in 0..patch.size {
+      every earlier in 0..later { patch[earlier] != patch[later] }
+    }
+    // It's connected, since each cell touches one that's listed before it.
+    and every later in 1..patch.size {
+      any earlier in 0..later { @are_touching(patch[earlier], patch[later]) }
+    }
+    // It's whole, since it has every cell of its kind that touches it.
+    and every cell in patch {
+      every other in 0..@cells.size {
+        if @are_touching(cell, other) and @cells[other] == @cells[start] { patch.has(other) }
+      }
+    }
+}
+
+pub fn Comb.patch_at(self, start: Cell) -> List<Cell> {
+  require start < @cells.size
+  claim @is_patch(result, start)
+
+  var patch: List<Cell> = [start], searched = 0
+  while searched < patch.size {
+    for other in @frame.neighbors[patch[searched]] {
+      if @cells[other] == @cells[start] and not patch.has(other) { patch.push(other) }
+    }
+
+    searched += 1
+  }
+
+  patch
+}
+
+// Every patch, each starting from its lowest cell.
+pub fn Comb.patches(self) -> List<List<Cell>> {
+  var patches = List<List<Cell>>(), is_found = List.filled(@cells.size, false)
+  for start in 0..@cells.size {
+    if is_found[start] { continue }
+    patch = @patch_at(start)
+    for cell in patch { is_found[cell] = true }
+    patches.push(patch)
+  }
+
+  patches
+}
