@@ -1,5 +1,5 @@
-// A frame that's full of honey, and its patches.
-import ./frame { Cell, Frame }
+// A frame that's full of honey: its patches, and how the bees repack it when one is taken.
+import ./frame { Cell, Frame, Path }
 import ./honey { Honey }
 
 // No cell is ever left empty.
@@ -65,4 +65,59 @@ pub fn Comb.patches(self) -> List<List<Cell>> {
   }
 
   patches
+}
+
+// The honey that stays in the cells `from..to` when `taken` are emptied, in its order.
+spec fn staying(cells: [Honey], taken: [Cell], from: Cell, to: Cell) -> [Honey] {
+  range_list(from, to).filter(cell => not taken.has(cell)).map(cell => cells[cell])
+}
+
+// Whether each path holds its old honey first, in the same order, and then only the blossom's.
+pub spec fn Comb.is_repacked(self, before: Comb, taken: [Cell], blossom: Honey) -> Bool {
+  identical(@frame, before.frame)
+    and every path in @frame.paths { is_path_repacked(@cells, before.cells, path, taken, blossom) }
+}
+
+spec fn is_path_repacked(
+  after: [Honey],
+  before: [Honey],
+  path: Path,
+  taken: [Cell],
+  blossom: Honey,
+) -> Bool {
+  kept = staying(before, taken, path.from, path.to)
+  path.from + kept.size <= path.to <= after.size
+    and after[path.from..path.from + kept.size] == kept
+    and every cell in path.from + kept.size..path.to { after[cell] == blossom }
+}
+
+// The comb once `taken` have been emptied, the rest packed inward and the gaps filled.
+pub fn Comb.repacked(self, taken: [Cell], blossom: Honey) -> Comb {
+  claim result.is_repacked(self, taken, blossom)
+
+  var cells = List<Honey>()
+  for at, path in @frame.paths {
+    invariant cells.size == if at == 0 { 0 } else { @frame.paths[at - 1].to }
+    invariant every done in @frame.paths[..at] {
+      is_path_repacked(cells, @cells, done, taken, blossom)
+    }
+
+    kept = @kept_on(path, taken)
+    cells.extend(kept)
+    cells.grow_by(path.to - cells.size, blossom)
+  }
+
+  Comb { frame: @frame, cells }
+}
+
+fn Comb.kept_on(self, path: Path, taken: [Cell]) -> List<Honey> {
+  require path.to <= @cells.size
+  claim result == staying(@cells, taken, path.from, path.to)
+
+  var kept = List<Honey>()
+  for cell in path.from..path.to {
+    if not taken.has(cell) { kept.push(@cells[cell]) }
+  }
+
+  kept
 }

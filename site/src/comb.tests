@@ -57,3 +57,26 @@ test "the patches are those that the eye would see, and have each cell once" (
   expect patches.flat_map(patch => patch).sorted()
     == List.filled_by(comb.cells.size, at => Size(at))
 }
+
+test "honey closes up along its own path, and the blossom fills in behind it" {
+  before = comb_of(:small_wheel, "clh  chl  lhl  lll  hlh  lcl")
+  after = before.repacked([0, 3, 7, 9, 10, 11], :clover)
+  expect after == comb_of(:small_wheel, "lhc  hlc  llc  ccc  hlh  lcl")
+}
+
+test "a harvest loses just its patch, and gains as much of the blossom" (
+  shape: Shape,
+  seed: u32,
+  blossom: Honey,
+) {
+  before = random_comb(shape, seed)
+  for patch in before.patches() {
+    after = before.repacked(patch, blossom)
+    for kind in Honey.all {
+      lost = if kind == before.cells[patch[0]] { patch.size } else { 0 }
+      gained = if kind == blossom { patch.size } else { 0 }
+      expect after.cells.count(it => it == kind)
+        == before.cells.count(it => it == kind) - lost + gained
+    }
+  }
+}
