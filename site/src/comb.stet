@@ -1,6 +1,6 @@
 // A frame that's full of honey: its patches, and how the bees repack it when one is taken.
 import ./frame { Cell, Frame, Path }
-import ./honey { Honey }
+import ./honey { Batch, Honey }
 
 // No cell is ever left empty.
 pub type Comb { pub readonly frame: Frozen<Frame>, pub readonly cells: List<Honey> }
@@ -52,6 +52,11 @@ pub fn Comb.patch_at(self, start: Cell) -> List<Cell> {
   }
 
   patch
+}
+
+// What a patch yields.
+pub fn Comb.batch_of(self, patch: [Cell]) -> Batch {
+  Batch { honey: @cells[patch[0]], measures: patch.size }
 }
 
 // Every patch, each starting from its lowest cell.
