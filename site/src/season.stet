@@ -1,0 +1,43 @@
+// A puzzle that's known to have a solution. The page plays nothing else.
+import ./frame { Cell }
+import ./game { Game, Puzzle, replay }
+import ./solver
+
+pub type Season { pub readonly puzzle: Puzzle, pub readonly solution: List<Cell> }
+  claim is_solution(@puzzle, @solution)
+
+pub fn is_solution(puzzle: Puzzle, moves: [Cell]) -> Bool {
+  replay(puzzle, moves) is some(game) and game.is_won()
+}
+
+// Returns none unless playing these moves, by the game's own rules, fills every order.
+pub fn Season.checked(take puzzle: Puzzle, take solution: List<Cell>) -> Season? {
+  claim (result is none) == not is_solution(puzzle, solution)
+
+  if not is_solution(puzzle, solution) { return none }
+  Season { puzzle, solution }
+}
+
+// Looks for the shortest solution, and checks it.
+pub fn Season.solved(puzzle: Puzzle) -> Season? {
+  Season.checked(puzzle, try solver.shortest_finish(Game(puzzle)))
+}
+
+// The number of harvests that earns a gold rosette.
+pub fn Season.par(self) -> Size { @solution.size }
+
+// A way to win: keep the first `kept` harvests of the game so far, and then play `moves`.
+pub data Advice { kept: Size, moves: List<Cell> }
+
+// Keeps as many of the game's harvests as still leave a way to win.
+pub fn Season.advise(self, game: Game) -> Advice {
+  claim result.kept <= game.harvests.size
+  claim is_solution(@puzzle, game.moves()[..result.kept] + result.moves)
+
+  for kept in reverse 1..game.harvests.size + 1 {
+    moves = solver.shortest_finish(game.rewound(kept)) else continue
+    if is_solution(@puzzle, game.moves()[..kept] + moves) { return Advice { kept, moves } }
+  }
+
+  Advice { kept: 0, moves: @solution }
+}

@@ -1,0 +1,31 @@
+import ./comb { random_comb }
+import ./game { Game, Puzzle, replay }
+import ./honey { Batch, Honey }
+import ./shapes { Shape }
+
+// Tries every cell in every month, by the game's own rules.
+fn fewest_by_trying_all(game: Game) -> Int? {
+  if game.is_won() { return 0 }
+  var counts = List<Int>()
+  for cell in 0..game.comb.cells.size {
+    var next = copy game
+    if next.harvest(cell) is none { continue }
+    if fewest_by_trying_all(next) is some(count) { counts.push(count + 1) }
+  }
+
+  counts.min()
+}
+
+test "the search finds a finish whenever there is one, and none is shorter" {
+  seed = each(0..20)
+  shape = each(Shape.small_star, Shape.small_wheel, Shape.small_snail)
+  orders: List<Batch> = [
+    Batch { honey: :clover, measures: 3 + seed % 4 },
+    Batch { honey: :heather, measures: 2 + seed % 5 },
+  ]
+  comb = random_comb(shape, u32(seed))
+  puzzle = Puzzle { comb, calendar: [:heather, :clover, :lime], orders }
+  found = shortest_finish(Game(puzzle))
+  expect found.map(moves => Int(moves.size)) == fewest_by_trying_all(Game(puzzle))
+  if found is some(moves) { expect replay(puzzle, moves) is some(game) and game.is_won() }
+}
