@@ -1,0 +1,19 @@
+.definitions { position: absolute; width: 0; height: 0; }
+
+.light-stop { stop-color: var(--honey-light); }
+.base-stop { stop-color: var(--honey); }
+.deep-stop { stop-color: var(--honey-deep); }
+
+.clover > .glaze { fill: url(#glaze-clover); }
+.lime > .glaze { fill: url(#glaze-lime); }
+.heather > .glaze { fill: url(#glaze-heather); }
+
+.shine { fill: none; stroke: #fff; stroke-width: 2.4; stroke-linecap: round; opacity: 0.55; }
+.emblem { fill: var(--honey-ink); opacity: 0.5; }
+.token { flex: none; width: var(--token-size, 2rem); height: var(--token-size, 2rem); }
+
+.body { fill: #ffc93c; stroke: #33200d; stroke-width: 1.2; }
+.stripes { fill: none; stroke: #33200d; stroke-width: 2.6; }
+.head { fill: #33200d; }
+.wings { fill: #fff; fill-opacity: 0.8; stroke: #33200d; stroke-width: 0.7; }
+.crown { fill: #e59a14; stroke: #33200d; stroke-width: 1; stroke-linejoin: round; }

@@ -1,0 +1,96 @@
+// Where things go in a drawing of a comb. The queen's cell is at the origin.
+import math { tau }
+import ./frame { Cell, Frame, Path }
+import ./hex { Hex }
+
+// From a cell's center to one of its corners.
+pub const cell_radius = 30.0
+const cell_width = cell_radius * 3.0.sqrt()
+const row_height = cell_radius * 1.5
+
+pub data Point { x: F64, y: F64 }
+
+pub fn Point.pair(self) -> Text { "{@x.to_fixed(1)} {@y.to_fixed(1)}" }
+pub fn Point.translation(self) -> Text { "translate({@pair()})" }
+
+// The point that's `share` of the way to `other`.
+pub fn Point.toward(self, other: Point, share: F64) -> Point {
+  Point { x: @x + (other.x - @x) * share, y: @y + (other.y - @y) * share }
+}
+
+pub fn Point.distance(self, other: Point) -> F64 { (other.x - @x).hypot(other.y - @y) }
+
+pub fn Point.degrees_to(self, other: Point) -> F64 {
+  (other.y - @y).atan2(other.x - @x) * 360.0 / tau
+}
+
+pub fn center(place: Hex) -> Point {
+  Point { x: cell_width * (F64(place.q) + F64(place.r) / 2.0), y: row_height * F64(place.r) }
+}
+
+// Wall `n` of a hexagon runs clockwise from its corner `n` to the next.
+fn corner(middle: Point, radius: F64, number: Int) -> Point {
+  angle = (F64(number) - 0.5) * tau / 6.0
+  Point { x: middle.x + radius * angle.cos(), y: middle.y + radius * angle.sin() }
+}
+
+// A hexagon around the origin. `rounding` is the share of each wall that curves into a corner.
+pub fn hexagon(radius: F64, rounding: F64) -> Text {
+  origin = Point { x: 0.0, y: 0.0 }
+  corners = List.filled_by(6, number => {
+    tip = corner(origin, radius, number)
+    before = tip.toward(corner(origin, radius, number - 1), rounding)
+    after = tip.toward(corner(origin, radius, number + 1), rounding)
+    "{before.pair()} Q {tip.pair()} {after.pair()}"
+  })
+
+  "M {corners.join(" L ")} Z"
+}
+
+// The walls that part these cells from all others.
+pub fn outline(frame: Frame, cells: [Cell]) -> Text {
+  places = cells.map(cell => frame.places[cell])
+  var walls = List<Text>()
+  for place in places {
+    for wall in 0..6 {
+      if places.has(place.neighbor(wall)) { continue }
+      from = corner(center(place), cell_radius, wall)
+      to = corner(center(place), cell_radius, wall + 1)
+      walls.push("M {from.pair()} L {to.pair()}")
+    }
+  }
+
+  walls.join(" ")
+}
+
+// Lines that join each of these cells to those of them that it touches.
+pub fn links(frame: Frame, cells: [Cell]) -> Text {
+  var lines = List<Text>()
+  for cell in cells {
+    for other in frame.neighbors[cell] {
+      if other < cell or not cells.has(other) { continue }
+      lines.push("M {center(frame.places[cell]).pair()} L {center(frame.places[other]).pair()}")
+    }
+  }
+
+  lines.join(" ")
+}
+
+// The cell of a patch that's nearest to the rest, where its size is written.
+pub fn heart_of(frame: Frame, patch: [Cell]) -> Cell {
+  points = patch.map(cell => center(frame.places[cell]))
+  patch.min_by(cell => points.sum(point => point.distance(center(frame.places[cell]))))
+    else panic("a patch has a cell")
+}
+
+// The centers of a path's cells, from its inner end to the rim, and then its gate.
+pub fn stops(frame: Frame, path: Path) -> List<Point> {
+  frame.places[path.from..path.to].map(center) + [center(path.gate)]
+}
+
+// A box that holds the comb, and `margin` more rings around it.
+pub fn view_box(frame: Frame, margin: F64) -> Text {
+  reach = F64(frame.radius()) + margin
+  corner_point = Point { x: reach * cell_width + 30.0, y: reach * row_height + 30.0 }
+  "{-corner_point.x} {-corner_point.y} {corner_point.x * 2.0} {corner_point.y * 2.0}"
+}

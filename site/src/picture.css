@@ -1,0 +1,19 @@
+.rim { fill: var(--rim); stroke: var(--rim); stroke-width: 15; stroke-linejoin: round; }
+.wax { fill: #5b3716; stroke: #5b3716; stroke-width: 5; stroke-linejoin: round; }
+.hollows { fill: #38200b; }
+.throne { fill: #fbe9bd; }
+
+.links { fill: none; stroke: var(--honey-deep); stroke-width: 30; }
+
+.seal { fill: none; }
+
+.size {
+  fill: var(--honey-ink);
+  font: 700 19px var(--font-sans);
+  text-anchor: middle;
+}
+
+.fits .seal { fill: #fffaf0; stroke: #33200d; stroke-width: 2; }
+.fits .size { fill: #33200d; font-size: 17px; translate: 0 -0.5px; }
+
+.arrow { fill: #fffaf0; stroke: #38200b; stroke-width: 0.8; stroke-linejoin: round; }

@@ -1,0 +1,76 @@
+// The layers of a comb's picture, from the bottom up. Each goes inside an <svg>.
+import ./art
+import ./comb { Comb }
+import ./frame { Frame }
+import ./geometry { Point, center }
+import ./honey { Batch, Honey }
+
+pub view Wax(frame: Frame) {
+  <g class="rim">
+    for i, place in frame.places key i {
+      <use href="#wax" transform={center(place).translation()}/>
+    }
+  </g>
+  <g class="wax">
+    <use href="#wax"/>
+    for i, place in frame.places key i {
+      <use href="#wax" transform={center(place).translation()}/>
+    }
+  </g>
+  <g class="hollows">
+    for i, place in frame.places key i {
+      <use href="#drop" transform={center(place).translation()}/>
+    }
+  </g>
+  <use class="throne" href="#drop"/>
+  <art.Queen/>
+}
+
+// The honey at rest. Each patch runs together and shows its size, ringed if that fits an order.
+pub view Patches(comb: Comb, orders: [Batch]) {
+  for patch in comb.patches() key patch[0] {
+    batch = comb.batch_of(patch)
+    heart = geometry.heart_of(comb.frame, patch)
+    <g class="patch {batch.honey.name}" class.fits={orders.has(batch)}>
+      <path class="links" d={geometry.links(comb.frame, patch)}/>
+      for cell in patch {
+        is_numbered = cell == heart and patch.size > 1
+        <g class="cell" transform={center(comb.frame.places[cell]).translation()}>
+          <art.Drop honey={batch.honey} has_emblem={not is_numbered}/>
+          if is_numbered {
+            <circle class="seal" r="14"/>
+            <text class="size" y="6.5">"{patch.size}"</text>
+          }
+        </g>
+      }
+    </g>
+  }
+}
+
+// An arrow for each step that honey can take. A bee brings the next blossom to each gate.
+pub view Paths(frame: Frame, blossom: Honey?) {
+  for i, path in frame.paths key i {
+    stops = geometry.stops(frame, path)
+    <g class="path">
+      for step in 1..stops.size {
+        (from, to) = (stops[step], stops[step - 1])
+        <path
+          class="arrow"
+          d="M -8 -1.4 H 0.5 V -4.4 L 8 0 L 0.5 4.4 V 1.4 H -8 Z"
+          transform="{from.toward(to, 0.5).translation()} rotate({from.degrees_to(to).round()})"
+        />
+      }
+      if blossom is some(honey) {
+        <Forager honey={honey} gate={stops[stops.size - 1]} rim={stops[stops.size - 2]}/>
+      }
+    </g>
+  }
+}
+
+// A bee that waits outside a path, with a drop to push in.
+view Forager(honey: Honey, gate: Point, rim: Point) {
+  <g class="gate" transform={gate.toward(rim, 0.12).translation()}>
+    <g transform="scale(0.38)"><art.Drop honey={honey}/></g>
+    <g transform="rotate({gate.degrees_to(rim).round()}) translate(-14 0) scale(0.6)"><art.Bee/></g>
+  </g>
+}
