@@ -6,7 +6,24 @@
   --font-heading: "Iowan Old Style", "Palatino Linotype", Palatino, Georgia, "Liberation Serif", serif;
   --radius: 0.7rem;
   --rim: light-dark(#e9b95c, #b07d2e);
+  --paper: light-dark(#fffdf6, #2b2219);
+  --soft-ink: light-dark(#6b573c, #c9b89d);
 }
+
+body {
+  color: light-dark(#33200d, #f7ecd8);
+  background: linear-gradient(light-dark(#fdf6e1, #17141f), light-dark(#fbe7b7, #2c2015)) fixed;
+}
+
+.panel {
+  padding: 0.9rem;
+  border: 1px solid light-dark(#e9d6a6, #4a3a27);
+  border-radius: 1rem;
+  background: var(--paper);
+  box-shadow: 0 6px 18px -10px light-dark(#8a5a1a66, #000);
+}
+
+.panel > h2 { margin: 0 0 0.6rem; font-size: 1.15rem; }
 
 /* Anything that's the color of a honey has one of these classes. */
 .clover { --honey-light: #ffe680; --honey: #fcc932; --honey-deep: #eba817; --honey-ink: #5c3503; }

@@ -13,7 +13,7 @@ pub data Chapter { title: Text, note: Text, season: Season }
 pub const chapters: List<Chapter> = [
   Chapter {
     title: "The Back Garden",
-    note: "One patch already fits an order. The other needs a little help from the bees.",
+    note: "One patch already fits an order. The other is one cell short, until a blossom fills the right gap.",
     season: written(
       comb_of(:small_star, "cc c hc h cl c lh l lh l hh l"),
       calendar: "lchc",

@@ -1,23 +1,54 @@
+// The page as a whole.
+import icons { Icon }
 import ./almanac
 import ./art
-import ./geometry
-import ./picture
+import ./board { Board }
+import ./calendar { Calendar }
+import ./orders { Orders }
+import ./play
+import ./words
 
 view Page() {
-  live puzzle = almanac.chapters[0].season.puzzle
-
-  <main>
+  <div class="page">
     <art.Definitions/>
-    <h1>"A Year of Honey"</h1>
-    <svg
-      viewBox={geometry.view_box(@puzzle.comb.frame, 0.8)}
-      width="600"
-      role="img"
-      aria-label="The comb"
-    >
-      <picture.Wax frame={@puzzle.comb.frame}/>
-      <picture.Patches comb={@puzzle.comb} orders={@puzzle.orders}/>
-      <picture.Paths frame={@puzzle.comb.frame} blossom={@puzzle.calendar.first()}/>
-    </svg>
-  </main>
+    <header class="masthead">
+      <h1><art.Token honey={:clover}/>"A Year of Honey"</h1>
+    </header>
+    <main>
+      <div class="side before">
+        <Heading/>
+        <Calendar game={play.game}/>
+      </div>
+      <div class="stage"><Board/></div>
+      <div class="side after"><Orders game={play.game}/></div>
+      <Controls/>
+    </main>
+  </div>
+}
+
+view Heading() {
+  <hgroup class="heading">
+    <p class="kicker">"Season 1 of {almanac.chapters.size}"</p>
+    <h2>{almanac.chapters[0].title}</h2>
+    <p class="note">{almanac.chapters[0].note}</p>
+  </hgroup>
+}
+
+view Controls() {
+  live is_untouched = play.game.harvests.is_empty()
+
+  <div class="controls">
+    <div role="status">
+      <p class="news">{words.news(play.game)}</p>
+      <p class="outlook" class.urgent={play.game.is_short_of_time()}>{words.outlook(play.game)}</p>
+    </div>
+    <div class="buttons">
+      <button disabled={@is_untouched} on.click={play.undo()}>
+        <Icon name={icons.undo_2}/>"Undo"
+      </button>
+      <button disabled={@is_untouched} on.click={play.go_back(0)}>
+        <Icon name={icons.rotate_ccw}/>"Start over"
+      </button>
+    </div>
+  </div>
 }

@@ -1,9 +1,70 @@
+// These play the first season. Its paths, from the east and clockwise, start out as
+// cc c, hc h, cl c, lh l, lh l and hh l.
 import test_tabs { css, open_tab }
+import ./helpers { drawn_honey, harvest, status }
 
 with test_tabs
 
-test "the comb shows its honey, the size of each patch and an arrow into each cell" {
+test "the first screen shows the comb, its patches' sizes, the calendar and the orders" {
   tab = open_tab("/")
-  expect tab.count(css(".cell .drop")) == 18 and tab.count(css(".arrow")) == 18
-  expect tab.texts(css(".fits .size")) == ["4"]
+  expect drawn_honey(tab) == "ccchchclclhllhlhhl"
+  expect tab.texts(css(".board .size")) == ["4", "2", "2", "4", "2"]
+  expect tab.texts(css(".board .lime.fits .size")) == ["4"] and tab.count(css(".board .fits")) == 1
+  expect tab.count(css(".board .arrow")) == 18
+  expect tab.texts(css(".calendar .month")) == ["May", "Jun", "Jul", "Aug"]
+  expect tab.texts(css(".calendar .blossom")) == ["Lime", "Clover", "Heather", "Clover"]
+  expect tab.texts(css(".orders strong")) == ["5 clover", "4 lime"]
+  expect tab.texts(css(".jar text")) == ["5", "4"]
+  expect status(tab)[1] == "2 orders to fill in 4 months."
+}
+
+test "a harvest takes the patch, packs the rest inward and refills with the marked blossom" {
+  tab = open_tab("/")
+  expect tab.texts(css(".calendar [aria-current] .blossom")) == ["Lime"]
+  expect tab.count(css(".gate .lime")) == 12
+  harvest(tab, [3])
+  expect drawn_honey(tab) == "ccccllclclhllhlhhl"
+  expect status(tab) == [
+    "2 heather fits no open order, so the bees keep it for winter.",
+    "2 orders to fill in 3 months.",
+  ]
+  expect tab.texts(css(".calendar small")) == ["Took 2 heather", "Next refill"]
+  expect tab.texts(css(".calendar [aria-current] .blossom")) == ["Clover"]
+  expect tab.count(css(".gate .clover")) == 12
+}
+
+test "exact harvests fill their jars, and the last one wins" {
+  tab = open_tab("/")
+  harvest(tab, [12])
+  expect status(tab) == ["4 lime fills an order!", "1 order to fill in 3 months."]
+  expect tab.texts(css(".orders small")) == ["To fill", "Filled in May"]
+  expect tab.texts(css(".orders .filled strong")) == ["4 lime"]
+  harvest(tab, [17, 0])
+  expect tab.texts(css(".orders small")) == ["Filled in Jul", "Filled in May"]
+  expect status(tab) == ["5 clover fills an order!", "Every order is filled."]
+}
+
+test "the page warns when the months can't cover the orders, and then the season ends" {
+  tab = open_tab("/")
+  harvest(tab, [7, 7])
+  expect tab.count(css(".urgent")) == 0
+  harvest(tab, [7])
+  expect tab.texts(css(".urgent"))
+    == ["1 month can’t fill 2 orders. Undo a harvest, or start over."]
+  harvest(tab, [7])
+  expect status(tab)[1] == "The season is over, with 2 orders unfilled."
+}
+
+test "Undo takes back one harvest and its jar, and Start over takes back all" {
+  tab = open_tab("/")
+  expect tab.is_disabled("Undo") and tab.is_disabled("Start over")
+  start = tab.screen()
+  harvest(tab, [7])
+  (after_one, honey) = (tab.screen(), drawn_honey(tab))
+  harvest(tab, [12])
+  tab.click("Undo")
+  expect tab.screen() == after_one and drawn_honey(tab) == honey
+  harvest(tab, [0])
+  tab.click("Start over")
+  expect tab.screen() == start and drawn_honey(tab) == "ccchchclclhllhlhhl"
 }

@@ -38,6 +38,17 @@ pub fn Game.is_filled(self, order: Batch) -> Bool {
   @harvests.any(harvest => harvest.batch == order)
 }
 
+// The month of the harvest that filled this order. A later one like it has no jar to go in.
+pub fn Game.month_filled(self, order: Batch) -> Size? {
+  claim (result is none) == not @is_filled(order)
+
+  @harvests.find_where(harvest => harvest.batch == order)
+}
+
+pub fn Game.fills_order(self, month: Size) -> Bool {
+  @puzzle.orders.any(order => @month_filled(order) == month)
+}
+
 pub fn Game.open_orders(self) -> List<Batch> {
   claim every order: Batch {
     result.has(order) == (@puzzle.orders.has(order) and not @is_filled(order))
@@ -58,6 +69,8 @@ pub fn Game.is_won(self) -> Bool {
 }
 
 pub fn Game.is_over(self) -> Bool { @is_won() or @months_left() == 0 }
+
+pub fn Game.is_short_of_time(self) -> Bool { @open_orders().size > @months_left() }
 
 // Takes the patch that `cell` is in, and returns its cells. It returns none, and changes nothing,
 // if the game is over or there's no such cell.

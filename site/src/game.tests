@@ -29,7 +29,7 @@ test "too little, too much or the wrong honey fills no order" {
 test "a second harvest like the first doesn't fill another order" {
   game = played([2, 17])
   expect game.harvests.map(harvest => harvest.batch.label()) == ["3 heather", "3 heather"]
-  expect not game.is_won()
+  expect game.fills_order(0) and not game.fills_order(1) and not game.is_won()
 }
 
 test "nothing is harvested after a win, after the last month or outside the comb" {

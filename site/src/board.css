@@ -1,0 +1,11 @@
+.board {
+  display: block;
+  width: 100%;
+  height: 100%;
+  overflow: visible;
+  user-select: none;
+  -webkit-tap-highlight-color: transparent;
+}
+
+.target { fill: transparent; cursor: pointer; outline: none; touch-action: manipulation; }
+.target[aria-disabled="true"] { cursor: default; }

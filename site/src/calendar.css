@@ -1,0 +1,28 @@
+ol { display: grid; gap: 2px; margin: 0; padding: 0; list-style: none; }
+
+li {
+  --token-size: 2.1rem;
+  display: flex;
+  align-items: center;
+  gap: 0.6rem;
+  min-height: 2.85rem;
+  margin: 0;
+  padding: 0 0.6rem;
+  border-radius: 0.6rem;
+  transition: background-color 0.4s, box-shadow 0.4s;
+}
+
+li[aria-current] {
+  background-color: color-mix(in srgb, var(--honey) 24%, transparent);
+  box-shadow: inset 0 0 0 2px var(--honey-deep);
+}
+
+.month { width: 2.2rem; font: 700 1.05rem var(--font-heading); }
+.detail { display: grid; line-height: 1.2; }
+.blossom { font-weight: 600; }
+small { display: flex; align-items: center; gap: 0.25rem; color: var(--soft-ink); }
+li[aria-current] small { color: inherit; }
+
+.past { color: var(--soft-ink); }
+.past .blossom { font-weight: 400; }
+.past :global(.token) { opacity: 0.4; scale: 0.75; }
