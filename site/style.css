@@ -7,13 +7,16 @@
   --radius: 0.7rem;
   --rim: light-dark(#e9b95c, #b07d2e);
   --paper: light-dark(#fffdf6, #2b2219);
+  --ink: light-dark(#33200d, #f7ecd8);
   --soft-ink: light-dark(#6b573c, #c9b89d);
 }
 
 body {
-  color: light-dark(#33200d, #f7ecd8);
+  color: var(--ink);
   background: linear-gradient(light-dark(#fdf6e1, #17141f), light-dark(#fbe7b7, #2c2015)) fixed;
 }
+
+h2 { font-family: var(--font-heading); }
 
 .panel {
   padding: 0.9rem;

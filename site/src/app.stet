@@ -4,6 +4,7 @@ import ./almanac
 import ./art
 import ./board { Board }
 import ./calendar { Calendar }
+import ./forecast { Forecast }
 import ./orders { Orders }
 import ./play
 import ./words
@@ -20,7 +21,10 @@ view Page() {
         <Calendar game={play.game}/>
       </div>
       <div class="stage"><Board/></div>
-      <div class="side after"><Orders game={play.game}/></div>
+      <div class="side after">
+        <Orders game={play.game}/>
+        <Forecast/>
+      </div>
       <Controls/>
     </main>
   </div>

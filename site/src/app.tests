@@ -60,6 +60,7 @@ test "Undo takes back one harvest and its jar, and Start over takes back all" {
   expect tab.is_disabled("Undo") and tab.is_disabled("Start over")
   start = tab.screen()
   harvest(tab, [7])
+  tab.hover("Undo")
   (after_one, honey) = (tab.screen(), drawn_honey(tab))
   harvest(tab, [12])
   tab.click("Undo")

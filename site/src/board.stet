@@ -1,8 +1,15 @@
-// The comb that the player harvests from.
+// The comb that the player harvests from, by mouse, finger or keyboard.
 import ./frame { Cell }
-import ./geometry { center }
+import ./geometry { Direction, center }
 import ./picture
 import ./play
+
+// The one cell that Tab stops at.
+var cursor: Cell = 0
+
+// A finger can't hover, so its first tap on a patch only aims at it.
+type Press = aims | harvests | harvests_by_finger
+var press = Press.harvests
 
 pub view Board() {
   live comb = play.game.comb
@@ -15,10 +22,13 @@ pub view Board() {
   >
     <g aria-hidden="true">
       <picture.Wax frame={@comb.frame}/>
-      <picture.Patches comb={@comb} orders={play.game.open_orders()}/>
+      <picture.Patches comb={@comb} orders={play.game.ready_orders()}/>
+      <picture.Outline frame={@comb.frame} cells={play.aimed_patch}/>
       <picture.Paths frame={@comb.frame} blossom={play.game.next_blossom()}/>
     </g>
-    for cell in 0..@comb.cells.size { <Target cell={cell}/> }
+    <g on.pointerleave={if not event.touch { play.aim_at(none) }}>
+      for cell in 0..@comb.cells.size { <Target cell={cell}/> }
+    </g>
   </svg>
 }
 
@@ -32,8 +42,51 @@ view Target(cell: Cell) {
     href="#wax"
     transform={center(@comb.frame.places[cell]).translation()}
     role="button"
-    aria-label={@comb.batch_of(@comb.patch_at(cell)).label()}
+    tabindex={if cell == min(@cursor, @comb.cells.size - 1) { 0 } else { -1 }}
+    aria-label="{@comb.batch_of(@comb.patch_at(cell)).label()}, {geometry.address(@comb.frame, cell)}"
     aria-disabled={play.game.is_over()}
-    on.click={play.harvest(cell)}
+    on.pointermove={if not event.touch { play.aim_at(cell) }}
+    on.pointerdown={begin_press(cell, is_finger: event.touch)}
+    on.click={finish_press(cell)}
+    on.focus={
+      @cursor = cell
+      play.aim_at(cell)
+    }
+    on.blur={if play.aim == cell { play.aim_at(none) }}
+    on.keydown={press_key(cell, event)}
   />
+}
+
+fn begin_press(cell: Cell, is_finger: Bool) {
+  @press = if not is_finger {
+    :harvests
+  } else if play.aimed_patch.has(cell) {
+    :harvests_by_finger
+  } else {
+    :aims
+  }
+}
+
+fn finish_press(cell: Cell) {
+  if @press != :aims { play.harvest(cell) }
+  play.aim_at(if @press == :harvests_by_finger { none } else { cell })
+  @press = :harvests
+}
+
+fn press_key(cell: Cell, event: KeyEvent) {
+  if event.alt or event.ctrl or event.meta { return }
+  match event.key {
+    "ArrowLeft" => move_focus(cell, :left)
+    "ArrowRight" => move_focus(cell, :right)
+    "ArrowUp" => move_focus(cell, :up)
+    "ArrowDown" => move_focus(cell, :down)
+    "Enter" | " " => if not event.repeat { play.harvest(cell) }
+    else => return
+  }
+
+  event.prevent_default()
+}
+
+fn move_focus(from: Cell, direction: Direction) {
+  Window.focus("cell-{geometry.cell_toward(play.game.comb.frame, from, direction)}")
 }

@@ -57,6 +57,13 @@ pub fn Game.open_orders(self) -> List<Batch> {
   @puzzle.orders.filter(order => not @is_filled(order))
 }
 
+// The open orders that a harvest could fill right now.
+pub fn Game.ready_orders(self) -> List<Batch> {
+  if @months_left() == 0 { return [] }
+  batches = @comb.patches().map(patch => @comb.batch_of(patch))
+  @open_orders().filter(order => batches.has(order))
+}
+
 pub fn Game.is_won(self) -> Bool {
   // Nothing but a single harvest of exactly that much of that honey fills an order.
   claim result == every order in @puzzle.orders {
@@ -102,6 +109,13 @@ pub fn Game.harvest(edit self, cell: Cell) -> List<Cell>? {
   @harvests.push(Harvest { cell, batch: @comb.batch_of(patch) })
   @comb = @comb.repacked(patch, blossom)
   patch
+}
+
+// The game as a harvest would leave it.
+pub fn Game.after(self, cell: Cell) -> Game? {
+  var next = copy self
+  _ = try next.harvest(cell)
+  next
 }
 
 pub fn Game.moves(self) -> List<Cell> { @harvests.map(harvest => harvest.cell) }

@@ -94,3 +94,30 @@ pub fn view_box(frame: Frame, margin: F64) -> Text {
   corner_point = Point { x: reach * cell_width + 30.0, y: reach * row_height + 30.0 }
   "{-corner_point.x} {-corner_point.y} {corner_point.x * 2.0} {corner_point.y * 2.0}"
 }
+
+pub type Direction = left | right | up | down
+
+// Where an arrow key leads from a cell. It hops over the queen, and stops at the rim.
+pub fn cell_toward(frame: Frame, from: Cell, direction: Direction) -> Cell {
+  here = frame.places[from]
+  ahead = frame.places.filter(place => match direction {
+    :left => place.r == here.r and place.q < here.q
+    :right => place.r == here.r and place.q > here.q
+    :up => place.r == here.r - 1
+    :down => place.r == here.r + 1
+  })
+
+  // Of two cells that are equally near, the one in the middle keeps a run of presses upright.
+  nearest = ahead.min_by(place => ((column(place) - column(here)).abs(), column(place).abs()))
+  frame.places.find(nearest else here) else panic("that place is in the frame")
+}
+
+// How many half cells a place is to the east of the queen.
+fn column(place: Hex) -> Int { 2 * place.q + place.r }
+
+// Says where a cell is, for someone who can't see the comb.
+pub fn address(frame: Frame, cell: Cell) -> Text {
+  here = frame.places[cell]
+  before = frame.places.count(place => place.r == here.r and place.q < here.q)
+  "row {here.r + frame.radius() + 1}, cell {before + 1}"
+}

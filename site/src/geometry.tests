@@ -10,3 +10,18 @@ test "an outline leaves out the walls inside a patch" {
 test "a patch's size is written in its middle" {
   expect heart_of(Shape.star.frame(), [0, 1, 2]) == 1
 }
+
+test "the arrow keys can reach every cell" {
+  frame = Shape.all[each(0..Shape.all.size)].frame()
+  var reached: List<Cell> = [0], searched = 0
+  while searched < reached.size {
+    for direction in Direction.all {
+      next = cell_toward(frame, reached[searched], direction)
+      if not reached.has(next) { reached.push(next) }
+    }
+
+    searched += 1
+  }
+
+  expect reached.size == frame.places.size
+}

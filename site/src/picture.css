@@ -16,4 +16,7 @@
 .fits .seal { fill: #fffaf0; stroke: #33200d; stroke-width: 2; }
 .fits .size { fill: #33200d; font-size: 17px; translate: 0 -0.5px; }
 
+.outline { fill: none; stroke: #fff; stroke-width: 4; stroke-linecap: round; }
+.outline .shadow { stroke: #33200d; stroke-width: 7; }
+
 .arrow { fill: #fffaf0; stroke: #38200b; stroke-width: 0.8; stroke-linejoin: round; }

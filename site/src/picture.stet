@@ -1,7 +1,7 @@
 // The layers of a comb's picture, from the bottom up. Each goes inside an <svg>.
 import ./art
 import ./comb { Comb }
-import ./frame { Frame }
+import ./frame { Cell, Frame }
 import ./geometry { Point, center }
 import ./honey { Batch, Honey }
 
@@ -44,6 +44,13 @@ pub view Patches(comb: Comb, orders: [Batch]) {
         </g>
       }
     </g>
+  }
+}
+
+pub view Outline(frame: Frame, cells: [Cell]) {
+  if not cells.is_empty() {
+    walls = geometry.outline(frame, cells)
+    <g class="outline"><path class="shadow" d={walls}/><path d={walls}/></g>
   }
 }
 

@@ -6,6 +6,18 @@ import ./game { Game }
 pub live season = almanac.chapters[0].season
 pub var game = Game(almanac.chapters[0].season.puzzle)
 
+// The cell that the player is thinking of harvesting, and what would come of it.
+pub var aim: Cell? = none
+pub live forecast = if @aim is some(cell) { @game.after(cell) } else { none }
+
+pub live aimed_patch: List<Cell> = if @aim is some(cell) and not @game.is_over() {
+  @game.comb.patch_at(cell)
+} else {
+  []
+}
+
+pub fn aim_at(cell: Cell?) { @aim = cell }
+
 pub fn harvest(cell: Cell) { _ = @game.harvest(cell) }
 
 // Takes back all but the first `kept` harvests.

@@ -8,8 +8,7 @@ fn fewest_by_trying_all(game: Game) -> Int? {
   if game.is_won() { return 0 }
   var counts = List<Int>()
   for cell in 0..game.comb.cells.size {
-    var next = copy game
-    if next.harvest(cell) is none { continue }
+    next = game.after(cell) else continue
     if fewest_by_trying_all(next) is some(count) { counts.push(count + 1) }
   }
 

@@ -31,3 +31,17 @@ pub fn outlook(game: Game) -> Text {
 
   "{orders} to fill in {left}."
 }
+
+// What a harvest would do, given the game that it would leave.
+pub fn prospect(after: Game) -> Text {
+  if after.is_won() { return "That fills the last order!" }
+  effect = if after.fills_order(after.harvests.size - 1) {
+    "Fills an order."
+  } else {
+    "Fills no order."
+  }
+
+  if after.is_over() { return "{effect} The season ends." }
+  ready = after.ready_orders().map(order => order.label())
+  if ready.is_empty() { effect } else { "{effect} Ready next: {ready.join(", ")}." }
+}

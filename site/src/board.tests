@@ -1,0 +1,55 @@
+import test_tabs { BrowserTab, css, open_blank_tab, open_tab, wait }
+import ./helpers { cell, drawn_honey, harvest, status }
+
+with test_tabs
+
+fn forecast_words(tab: BrowserTab) -> List<Text> { tab.texts(css(".forecast h2, .prospect")) }
+
+test "pointing at a patch shows the comb that harvesting it would leave" {
+  tab = open_tab("/")
+  tab.hover(cell(5))
+  expect forecast_words(tab) == ["If you take 2 heather", "Fills no order. Ready next: 4 lime."]
+  expect drawn_honey(tab, picture: ".forecast") == "ccccllclclhllhlhhl"
+  expect drawn_honey(tab) == "ccchchclclhllhlhhl" and tab.count(css(".outline")) == 1
+
+  tab.hover(cell(9))
+  expect forecast_words(tab) == ["If you take 4 lime", "Fills an order."]
+  tab.hover(css("h1"))
+  expect forecast_words(tab) == ["Look ahead"] and tab.count(css(".outline")) == 0
+}
+
+test "the forecast says when a harvest would win, or would end the season" {
+  tab = open_tab("/")
+  harvest(tab, [9, 17, 7])
+  tab.hover(cell(0))
+  expect forecast_words(tab) == ["If you take 5 clover", "That fills the last order!"]
+  tab.hover(cell(7))
+  expect forecast_words(tab)[1] == "Fills no order. The season ends."
+}
+
+test "a finger's first tap on a patch only looks, and its second harvests" {
+  tab = open_blank_tab()
+  tab.add_touch_screen()
+  tab.visit("/")
+  tab.tap(cell(0))
+  tab.tap(cell(9))
+  expect forecast_words(tab)[0] == "If you take 4 lime" and tab.is_disabled("Undo")
+  tab.tap(cell(12))
+  wait(3s)
+  expect status(tab)[0] == "4 lime fills an order!" and forecast_words(tab) == ["Look ahead"]
+  tab.tap(cell(12))
+  expect status(tab)[1] == "1 order to fill in 3 months."
+}
+
+test "the arrow keys hop over the queen, and Enter harvests once even if it's held" {
+  tab = open_tab("/")
+  tab.focus(cell(0))
+  tab.press("left")
+  expect tab.is_focused("4 lime, row 3, cell 2") and forecast_words(tab)[0] == "If you take 4 lime"
+  tab.key_down("enter")
+  wait(3s)
+  tab.key_repeat("enter")
+  tab.key_up("enter")
+  expect status(tab) == ["4 lime fills an order!", "1 order to fill in 3 months."]
+  expect tab.is_focused("4 heather, row 3, cell 2")
+}
