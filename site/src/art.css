@@ -17,3 +17,9 @@
 .head { fill: #33200d; }
 .wings { fill: #fff; fill-opacity: 0.8; stroke: #33200d; stroke-width: 0.7; }
 .crown { fill: #e59a14; stroke: #33200d; stroke-width: 1; stroke-linejoin: round; }
+
+@media (prefers-reduced-motion: no-preference) {
+  :global([aria-busy="true"]) .wings { animation: buzz 70ms infinite alternate; }
+}
+
+@keyframes buzz { to { scale: 1 0.6; } }

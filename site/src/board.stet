@@ -1,6 +1,7 @@
 // The comb that the player harvests from, by mouse, finger or keyboard.
 import ./frame { Cell }
 import ./geometry { Direction, center }
+import ./motion
 import ./picture
 import ./play
 
@@ -16,15 +17,22 @@ pub view Board() {
 
   <svg
     class="board"
-    viewBox={geometry.view_box(@comb.frame, 0.8)}
+    aria-busy={motion.is_busy}
+    viewBox={geometry.view_box(@comb.frame, geometry.room_for_bees)}
     role="group"
     aria-label="The comb"
   >
     <g aria-hidden="true">
       <picture.Wax frame={@comb.frame}/>
-      <picture.Patches comb={@comb} orders={play.game.ready_orders()}/>
-      <picture.Outline frame={@comb.frame} cells={play.aimed_patch}/>
-      <picture.Paths frame={@comb.frame} blossom={play.game.next_blossom()}/>
+      if motion.flow is some(flow) {
+        <motion.Sliding shown={flow}/>
+        <picture.Paths frame={@comb.frame} blossom={flow.blossom}/>
+        <motion.Leaving shown={flow}/>
+      } else {
+        <picture.Patches comb={@comb} orders={play.game.ready_orders()}/>
+        <picture.Outline frame={@comb.frame} cells={play.aimed_patch}/>
+        <picture.Paths frame={@comb.frame} blossom={play.game.next_blossom()}/>
+      }
     </g>
     <g on.pointerleave={if not event.touch { play.aim_at(none) }}>
       for cell in 0..@comb.cells.size { <Target cell={cell}/> }

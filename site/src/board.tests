@@ -53,3 +53,22 @@ test "the arrow keys hop over the queen, and Enter harvests once even if it's he
   expect status(tab) == ["4 lime fills an order!", "1 order to fill in 3 months."]
   expect tab.is_focused("4 heather, row 3, cell 2")
 }
+
+test "a double click is one harvest, with or without the animation" {
+  tab = open_tab("/")
+  tab.set_reduced_motion(each(false, true))
+  tab.double_click(cell(9))
+  wait(3s)
+  expect status(tab) == ["4 lime fills an order!", "1 order to fill in 3 months."]
+}
+
+test "Undo in the middle of the animation puts the comb straight back" {
+  tab = open_tab("/")
+  tab.click(cell(9))
+  wait(300ms)
+  expect tab.count(css(".sprite")) == 18 + 4
+  tab.click("Undo")
+  expect tab.count(css(".sprite")) == 0 and drawn_honey(tab) == "ccchchclclhllhlhhl"
+  harvest(tab, [3])
+  expect drawn_honey(tab) == "ccccllclclhllhlhhl"
+}

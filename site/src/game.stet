@@ -45,9 +45,12 @@ pub fn Game.month_filled(self, order: Batch) -> Size? {
   @harvests.find_where(harvest => harvest.batch == order)
 }
 
-pub fn Game.fills_order(self, month: Size) -> Bool {
-  @puzzle.orders.any(order => @month_filled(order) == month)
+// The number of the order that this month's harvest filled.
+pub fn Game.order_filled_in(self, month: Size) -> Size? {
+  @puzzle.orders.find_where(order => @month_filled(order) == month)
 }
+
+pub fn Game.fills_order(self, month: Size) -> Bool { @order_filled_in(month) is not none }
 
 pub fn Game.open_orders(self) -> List<Batch> {
   claim every order: Batch {

@@ -8,6 +8,9 @@ pub const cell_radius = 30.0
 const cell_width = cell_radius * 3.0.sqrt()
 const row_height = cell_radius * 1.5
 
+// The size of a drop as a bee holds it at a gate.
+pub const carried_scale = 0.38
+
 pub data Point { x: F64, y: F64 }
 
 pub fn Point.pair(self) -> Text { "{@x.to_fixed(1)} {@y.to_fixed(1)}" }
@@ -88,11 +91,18 @@ pub fn stops(frame: Frame, path: Path) -> List<Point> {
   frame.places[path.from..path.to].map(center) + [center(path.gate)]
 }
 
-// A box that holds the comb, and `margin` more rings around it.
+// How many rings of margin a picture needs if it shows the bees at the gates.
+pub const room_for_bees = 0.8
+
+// The far corner of a box that holds the comb, and `margin` more rings around it.
+pub fn reach(frame: Frame, margin: F64) -> Point {
+  rings = F64(frame.radius()) + margin
+  Point { x: rings * cell_width + cell_radius, y: rings * row_height + cell_radius }
+}
+
 pub fn view_box(frame: Frame, margin: F64) -> Text {
-  reach = F64(frame.radius()) + margin
-  corner_point = Point { x: reach * cell_width + 30.0, y: reach * row_height + 30.0 }
-  "{-corner_point.x} {-corner_point.y} {corner_point.x * 2.0} {corner_point.y * 2.0}"
+  far = reach(frame, margin)
+  "{Point { x: -far.x, y: -far.y }.pair()} {Point { x: far.x * 2.0, y: far.y * 2.0 }.pair()}"
 }
 
 pub type Direction = left | right | up | down

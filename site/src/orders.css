@@ -32,8 +32,8 @@ small { color: var(--soft-ink); font-size: 0.75rem; white-space: nowrap; }
 .emblem { fill: var(--honey-ink); opacity: 0.7; }
 text { fill: var(--honey-ink); font: 700 21px var(--font-sans); text-anchor: middle; }
 
-.filled .contents { scale: 1 1; transition-delay: 0.25s; }
-.filled .lid { opacity: 1; translate: 0 0; transition-delay: 0.85s; }
+.filled .contents { scale: 1 1; transition-delay: 0.45s; }
+.filled .lid { opacity: 1; translate: 0 0; transition-delay: 1s; }
 .filled .label { fill: #fffaf0; }
 .filled .emblem { fill: var(--honey-deep); opacity: 1; }
 .filled text { fill: #33200d; }

@@ -12,7 +12,7 @@ pub view Orders(game: Game) {
     <ul>
       for i, order in game.puzzle.orders key i {
         month = game.month_filled(order)
-        <li class={order.honey.name} class.filled={month is not none}>
+        <li id="jar-{i}" class={order.honey.name} class.filled={month is not none}>
           <Jar order={order}/>
           <strong>{order.label()}</strong>
           <small>

@@ -20,3 +20,12 @@
 .outline .shadow { stroke: #33200d; stroke-width: 7; }
 
 .arrow { fill: #fffaf0; stroke: #38200b; stroke-width: 0.8; stroke-linejoin: round; }
+
+@media (prefers-reduced-motion: no-preference) {
+  .fits .seal { animation: beckon 1.6s ease-in-out infinite; }
+  .gate { animation: arrive 0.4s ease-out; }
+  :global([aria-busy="true"]) .gate { animation: none; }
+}
+
+@keyframes beckon { 50% { scale: 1.14; } }
+@keyframes arrive { from { opacity: 0; } }

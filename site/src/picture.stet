@@ -32,7 +32,7 @@ pub view Patches(comb: Comb, orders: [Batch]) {
     batch = comb.batch_of(patch)
     heart = geometry.heart_of(comb.frame, patch)
     <g class="patch {batch.honey.name}" class.fits={orders.has(batch)}>
-      <path class="links" d={geometry.links(comb.frame, patch)}/>
+      <Links frame={comb.frame} cells={patch} honey={batch.honey}/>
       for cell in patch {
         is_numbered = cell == heart and patch.size > 1
         <g class="cell" transform={center(comb.frame.places[cell]).translation()}>
@@ -45,6 +45,11 @@ pub view Patches(comb: Comb, orders: [Batch]) {
       }
     </g>
   }
+}
+
+// The honey that runs between touching cells.
+pub view Links(frame: Frame, cells: [Cell], honey: Honey) {
+  <path class="links {honey.name}" d={geometry.links(frame, cells)}/>
 }
 
 pub view Outline(frame: Frame, cells: [Cell]) {
@@ -77,7 +82,7 @@ pub view Paths(frame: Frame, blossom: Honey?) {
 // A bee that waits outside a path, with a drop to push in.
 view Forager(honey: Honey, gate: Point, rim: Point) {
   <g class="gate" transform={gate.toward(rim, 0.12).translation()}>
-    <g transform="scale(0.38)"><art.Drop honey={honey}/></g>
+    <g transform="scale({geometry.carried_scale})"><art.Drop honey={honey}/></g>
     <g transform="rotate({gate.degrees_to(rim).round()}) translate(-14 0) scale(0.6)"><art.Bee/></g>
   </g>
 }
