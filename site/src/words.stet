@@ -1,7 +1,7 @@
 // What the page says about a game.
 import ./game { Game, Puzzle }
 
-const months: List<Text> = [
+pub const months: List<Text> = [
   "January", "February", "March", "April", "May", "June",
   "July", "August", "September", "October", "November", "December",
 ]
