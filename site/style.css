@@ -6,6 +6,9 @@
   --font-heading: "Iowan Old Style", "Palatino Linotype", Palatino, Georgia, "Liberation Serif", serif;
   --radius: 0.7rem;
   --rim: light-dark(#e9b95c, #b07d2e);
+  --wax: #5b3716;
+  --hollow: #38200b;
+  --wash: light-dark(#fcf1d3, #3a2e20);
   --paper: light-dark(#fffdf6, #2b2219);
   --ink: light-dark(#33200d, #f7ecd8);
   --soft-ink: light-dark(#6b573c, #c9b89d);
@@ -17,6 +20,16 @@ body {
 }
 
 h2 { font-family: var(--font-heading); }
+
+dialog { color: inherit; background: var(--paper); }
+
+:is(button, .button):not(.primary, .ghost) {
+  color: inherit;
+  background: var(--paper);
+  box-shadow: 0 0 0 1px light-dark(#dcc186, #5c4930), 0 2px 0 1px light-dark(#dcc186, #5c4930);
+
+  &:hover:not(:disabled) { background: var(--wash); }
+}
 
 .panel {
   padding: 0.9rem;

@@ -1,19 +1,23 @@
 // The page as a whole.
 import icons { Icon }
-import ./almanac
+import widgets/toasts
 import ./art
 import ./board { Board }
 import ./calendar { Calendar }
 import ./forecast { Forecast }
 import ./orders { Orders }
+import ./picker { Picker }
 import ./play
 import ./words
+
+var is_picking = false
 
 view Page() {
   <div class="page">
     <art.Definitions/>
     <header class="masthead">
       <h1><art.Token honey={:clover}/>"A Year of Honey"</h1>
+      <button on.click={@is_picking = true}><Icon name={icons.layout_grid}/>"Seasons"</button>
     </header>
     <main>
       <div class="side before">
@@ -22,19 +26,24 @@ view Page() {
       </div>
       <div class="stage"><Board/></div>
       <div class="side after">
-        <Orders game={play.game}/>
+        <Orders key={play.choice.name()} game={play.game}/>
         <Forecast/>
       </div>
       <Controls/>
     </main>
+    if @is_picking { <Picker on.close={@is_picking = false}/> }
+    <toasts.ToastList/>
   </div>
 }
 
 view Heading() {
+  live heading = play.choice.heading()
+
+  <title>"{@heading.title} · A Year of Honey"</title>
   <hgroup class="heading">
-    <p class="kicker">"Season 1 of {almanac.chapters.size}"</p>
-    <h2>{almanac.chapters[0].title}</h2>
-    <p class="note">{almanac.chapters[0].note}</p>
+    <p class="kicker">{@heading.kicker}</p>
+    <h2>{@heading.title}</h2>
+    <p class="note">{@heading.note}</p>
   </hgroup>
 }
 

@@ -18,6 +18,11 @@
 .wings { fill: #fff; fill-opacity: 0.8; stroke: #33200d; stroke-width: 0.7; }
 .crown { fill: #e59a14; stroke: #33200d; stroke-width: 1; stroke-linejoin: round; }
 
+.prize.gold { fill: #f2b21b; --ribbons: #c7820c; }
+.prize.blue { fill: #4c86d0; --ribbons: #2f5fa3; }
+.ribbons { fill: var(--ribbons); }
+.face { fill: #fffaf0; stroke: var(--ribbons); stroke-width: 1.5; }
+
 @media (prefers-reduced-motion: no-preference) {
   :global([aria-busy="true"]) .wings { animation: buzz 70ms infinite alternate; }
 }

@@ -1,4 +1,5 @@
 // Small drawings that the whole page shares.
+import ./diary { Rosette }
 import ./geometry
 import ./honey { Honey }
 
@@ -78,4 +79,18 @@ pub view Queen() {
       d="M -5.5 -10.5 L -7.5 -19 L -3 -15.5 L 0 -21 L 3 -15.5 L 7.5 -19 L 5.5 -10.5 Z"
     />
   </g>
+}
+
+pub view Prize(rosette: Rosette) {
+  <svg class="prize {rosette.name}" viewBox="-24 -24 48 64" role="img" aria-label={rosette.title}>
+    <path
+      class="ribbons"
+      d="M -12 8 L -18 36 L -9 31 L -3 39 L 0 14 L 3 39 L 9 31 L 18 36 L 12 8 Z"
+    />
+    for petal in 0..14 {
+      <circle cy="-17" r="5.5" transform="rotate({petal * 360 / 14})"/>
+    }
+    <circle class="face" r="15"/>
+    <g transform="rotate(-90) scale(0.85) translate(-1.5 0)"><Bee/></g>
+  </svg>
 }

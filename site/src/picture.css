@@ -1,8 +1,9 @@
 .rim { fill: var(--rim); stroke: var(--rim); stroke-width: 15; stroke-linejoin: round; }
-.wax { fill: #5b3716; stroke: #5b3716; stroke-width: 5; stroke-linejoin: round; }
-.hollows { fill: #38200b; }
+.wax { fill: var(--wax); stroke: var(--wax); stroke-width: 5; stroke-linejoin: round; }
+.hollows { fill: var(--hollow); }
 .throne { fill: #fbe9bd; }
 
+.flat { fill: var(--honey); }
 .links { fill: none; stroke: var(--honey-deep); stroke-width: 30; }
 
 .seal { fill: none; }

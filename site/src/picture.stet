@@ -47,6 +47,18 @@ pub view Patches(comb: Comb, orders: [Batch]) {
   }
 }
 
+// A whole comb, with too little detail to play on.
+pub view Thumbnail(comb: Comb) {
+  <Wax frame={comb.frame}/>
+  for cell, honey in comb.cells key cell {
+    <use
+      class="flat {honey.name}"
+      href="#drop"
+      transform={center(comb.frame.places[cell]).translation()}
+    />
+  }
+}
+
 // The honey that runs between touching cells.
 pub view Links(frame: Frame, cells: [Cell], honey: Honey) {
   <path class="links {honey.name}" d={geometry.links(frame, cells)}/>

@@ -1,12 +1,22 @@
 // The season that's being played, and the moves that a player can make in it.
-import ./almanac
-import ./frame { Cell }
+import router
+import storage
+import widgets/toasts
+import ./choice { Choice }
+import ./diary { Diary }
 import ./flow { Flow }
+import ./frame { Cell }
 import ./game { Game }
 import ./motion
 
-pub live season = almanac.chapters[0].season
-pub var game = Game(almanac.chapters[0].season.puzzle)
+live saved = storage.slot("a-year-of-honey.diary", Diary {})
+pub live diary = @saved.value
+
+pub var choice = choice_in_address()
+pub live season = @choice.season()
+
+// The diary is the only record of the game, so a reload or a second tab shows the same one.
+pub live game = @diary.game(@choice.name(), @season.puzzle)
 
 // The cell that the player is thinking of harvesting, and what would come of it.
 pub var aim: Cell? = none
@@ -14,21 +24,47 @@ live settled_aim = if motion.is_busy or @game.is_over() { none } else { @aim }
 pub live forecast = if @settled_aim is some(cell) { @game.after(cell) } else { none }
 pub live aimed_patch = @settled_aim.map(cell => @game.comb.patch_at(cell)) else []
 
+pub fn link_to(target: Choice) -> Href { "?season={target.name()}" }
+
+fn choice_in_address() -> Choice {
+  Choice.named(router.query("season") else "") else @diary.next_chapter(0) else :chapter(0)
+}
+
+task follow_address {
+  restart on router.query("season")
+
+  if router.query("season") is some(name) and Choice.named(name) is none {
+    toasts.show("That link doesn’t lead to a season, so here’s another.")
+  }
+
+  motion.stop()
+  @aim = none
+  @choice = choice_in_address()
+
+  // With the season in the address, Back and a reload return to it even once it's won.
+  router.replace(link_to(@choice))
+}
+
 pub fn aim_at(cell: Cell?) { @aim = cell }
 
 pub fn harvest(cell: Cell) {
   if motion.is_busy { return }
-  before = copy @game
-  blossom = before.next_blossom() else return
-  patch = @game.harvest(cell) else return
-  order = @game.order_filled_in(before.harvests.size)
-  motion.show(Flow(before.comb, patch, blossom), order)
+  var next = copy @game
+  blossom = next.next_blossom() else return
+  patch = next.harvest(cell) else return
+  motion.show(Flow(@game.comb, patch, blossom), next.order_filled_in(@game.harvests.size))
+  save(next)
 }
 
 // Takes back all but the first `kept` harvests.
 pub fn go_back(kept: Size) {
   motion.stop()
-  @game = @game.rewound(min(kept, @game.harvests.size))
+  save(@game.rewound(min(kept, @game.harvests.size)))
 }
 
 pub fn undo() { go_back(max(@game.harvests.size - 1, 0)) }
+
+fn save(next: Game) {
+  name = @choice.name()
+  @saved.change(it => it.record(name, next))
+}

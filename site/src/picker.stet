@@ -1,0 +1,82 @@
+// The dialog in which to choose a season.
+import icons { Icon }
+import locale
+import router
+import widgets/dialog
+import ./almanac { chapters }
+import ./art
+import ./choice { ChapterIndex, Choice }
+import ./geometry
+import ./picture
+import ./play
+import ./wild { Grade }
+
+pub view Picker(on.close) {
+  var today = locale.local_date(Clock.now())
+
+  <dialog.Dialog class="picker" aria-labelledby="picker-title" on.close={on.close()}>
+    <header>
+      <h2 id="picker-title">"Choose a season"</h2>
+      <button class="ghost icon" aria-label="Close" on.click={on.close()}>
+        <Icon name={icons.x}/>
+      </button>
+    </header>
+    <ol>
+      for index in 0..chapters.size {
+        <li><ChapterLink index={index} on.pick={on.close()}/></li>
+      }
+    </ol>
+    <div class="extras">
+      if @today is some(date) {
+        <section>
+          <h3>"Comb of the day"</h3>
+          <p>"A new one every morning, the same for everyone."</p>
+          <a class="button" href={play.link_to(:daily(date))} on.click={on.close()}>
+            if play.diary.best(Choice.daily(date).name()) is none {
+              "Play today’s"
+            } else {
+              "Solved today. Play it again"
+            }
+          </a>
+        </section>
+      }
+      <section>
+        <h3>"Wild combs"</h3>
+        <p>"As many as you like, each with a checked solution."</p>
+        <div class="row">
+          for grade in Grade.all {
+            <button
+              on.click={
+                open_wild_comb(grade)
+                on.close()
+              }
+            >
+              {grade.title}
+            </button>
+          }
+        </div>
+      </section>
+    </div>
+  </dialog.Dialog>
+}
+
+pub fn open_wild_comb(grade: Grade) {
+  router.push(play.link_to(:wild(grade, u32(1 + Random.below(99_999)))))
+}
+
+view ChapterLink(index: ChapterIndex, on.pick) {
+  live comb = chapters[index].season.puzzle.comb
+
+  <a
+    class="chapter"
+    href={play.link_to(:chapter(index))}
+    aria-current={if play.choice == :chapter(index) { "page" }}
+    on.click={on.pick()}
+  >
+    <svg viewBox={geometry.view_box(@comb.frame, 0.2)} aria-hidden="true">
+      <picture.Thumbnail comb={@comb}/>
+    </svg>
+    <span>"{index + 1}. {chapters[index].title}"</span>
+    if play.diary.chapter_rosette(index) is some(rosette) { <art.Prize rosette={rosette}/> }
+  </a>
+}
