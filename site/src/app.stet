@@ -5,6 +5,8 @@ import ./art
 import ./board { Board }
 import ./calendar { Calendar }
 import ./forecast { Forecast }
+import ./ending { Ending }
+import ./motion
 import ./orders { Orders }
 import ./picker { Picker }
 import ./play
@@ -24,7 +26,10 @@ view Page() {
         <Heading/>
         <Calendar game={play.game}/>
       </div>
-      <div class="stage"><Board/></div>
+      <div class="stage">
+        <Board/>
+        if play.game.is_over() and not motion.is_busy { <Ending on.browse={@is_picking = true}/> }
+      </div>
       <div class="side after">
         <Orders key={play.choice.name()} game={play.game}/>
         <Forecast/>

@@ -1,0 +1,26 @@
+.ending {
+  position: absolute;
+  inset: 50% auto auto 50%;
+  translate: -50% -50%;
+  display: grid;
+  justify-items: center;
+  gap: 0.7rem;
+  width: min(21rem, 92%);
+  padding: 1.25rem 1.5rem;
+  box-shadow: 0 18px 50px -8px #1c0e00aa;
+  outline: none;
+  text-align: center;
+}
+
+.ending :global(.prize) { width: 5.5rem; margin-top: -4rem; filter: drop-shadow(0 3px 3px #1c0e0066); }
+.ending h2 { margin: 0; font-size: 1.7rem; line-height: 1.1; }
+p { margin: 0; }
+.row { justify-content: center; }
+
+@media (prefers-reduced-motion: no-preference) {
+  .ending { animation: settle 0.45s ease-out; }
+  .ending :global(.prize) { animation: pin 0.8s cubic-bezier(0.3, 1.7, 0.5, 1); }
+}
+
+@keyframes settle { from { opacity: 0; scale: 0.9; } }
+@keyframes pin { from { scale: 0; rotate: -40deg; } }

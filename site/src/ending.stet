@@ -1,0 +1,68 @@
+// The card that's laid over the comb when a season ends.
+import browser
+import icons { Icon }
+import router
+import widgets/toasts
+import ./art
+import ./diary { rosette_for }
+import ./picker
+import ./play
+
+pub view Ending(on.browse) {
+  <section class="ending panel" tabindex="-1" autofocus aria-labelledby="ending-title">
+    if play.game.is_won() { <Won on.browse={on.browse()}/> } else { <Lost/> }
+  </section>
+}
+
+view Won(on.browse) {
+  live harvests = play.game.harvests.size
+  live rosette = rosette_for(@harvests, play.season.par())
+  live is_year_done = play.choice is :chapter(_) and play.diary.next_chapter(0) is none
+
+  <art.Prize rosette={@rosette}/>
+  <h2 id="ending-title">
+    if @is_year_done { "A whole year of honey!" } else { "{@rosette.title}!" }
+  </h2>
+  <p>
+    "You jarred {play.game.puzzle.orders.sum(order => order.measures)} measures in {@harvests} harvests. "
+    match @rosette {
+      :gold => "It can’t be done in fewer."
+      :blue => "Do it in {play.season.par()} for gold."
+    }
+  </p>
+  <div class="row">
+    <Onward on.browse={on.browse()}/>
+    if @rosette == :blue { <button on.click={play.go_back(0)}>"Try for gold"</button> }
+  </div>
+  <button class="ghost small" on.click={await copy_link()}>
+    <Icon name={icons.link}/>"Copy a link for a friend"
+  </button>
+}
+
+view Onward(on.browse) {
+  if play.choice is :chapter(index) and play.diary.next_chapter(index) is some(next) {
+    <a class="button primary" href={play.link_to(next)}>"Next season"</a>
+  } else if play.choice is :wild(grade, _) {
+    <button class="primary" on.click={picker.open_wild_comb(grade)}>"Another wild comb"</button>
+  } else {
+    <button class="primary" on.click={on.browse()}>"More combs"</button>
+  }
+}
+
+view Lost() {
+  live unfilled = play.game.open_orders().map(order => order.label())
+
+  <h2 id="ending-title">"The blossom is over"</h2>
+  <p>
+    "Still wanted: {@unfilled.join(", ")}. There is a way, and the bees don’t mind trying again."
+  </p>
+  <button class="primary" on.click={play.go_back(0)}>"Try again"</button>
+}
+
+fn copy_link() {
+  if await Clipboard.write(window.origin + router.url) {
+    toasts.show("The link is copied.", kind: :success)
+  } else {
+    toasts.show("This browser wouldn’t copy it. The page’s own address is the link.")
+  }
+}

@@ -1,0 +1,44 @@
+import test_tabs { BrowserTab, css, open_tab }
+import ./almanac { chapters }
+import ./helpers { drawn_honey, harvest, status }
+
+with test_tabs
+
+fn ending(tab: BrowserTab) -> List<Text> { tab.texts(css(".ending h2, .ending p")) }
+
+test "a win with a month wasted is blue, and trying again can make it gold" {
+  tab = open_tab("/")
+  harvest(tab, [9, 17, 7, 0])
+  expect ending(tab)
+    == ["Blue rosette!", "You jarred 9 measures in 4 harvests. Do it in 3 for gold."]
+  tab.click("Try for gold")
+  harvest(tab, [9, 17, 0])
+  expect ending(tab)
+    == ["Gold rosette!", "You jarred 9 measures in 3 harvests. It can’t be done in fewer."]
+  tab.click("Copy a link for a friend")
+  expect tab.copied() is some(link) and link.starts_with("http") and link.ends_with("/?season=1")
+}
+
+test "a lost season names what's still wanted, and can be tried again" {
+  tab = open_tab("/")
+  harvest(tab, [9, 10, 10, 10])
+  expect ending(tab)[1].starts_with("Still wanted: 5 clover. ")
+  tab.click("Try again")
+  expect ending(tab).is_empty() and drawn_honey(tab) == "ccchchclclhllhlhhl"
+}
+
+test "the whole year can be played through on the page" {
+  set_time_limit(3m)
+  tab = open_tab("/")
+  tab.set_reduced_motion(true)
+  for index, chapter in chapters {
+    if index > 0 { tab.click("Next season") }
+    expect tab.texts(css(".heading h2")) == [chapter.title]
+    harvest(tab, chapter.season.solution.map(cell => Int(cell)))
+    expect status(tab)[1] == "Every order is filled."
+  }
+
+  expect ending(tab)[0] == "A whole year of honey!"
+  tab.click("More combs")
+  expect tab.count(css(".picker .prize.gold")) == 12
+}
