@@ -29,10 +29,3 @@ main {
 .heading h2 { font-size: 1.8rem; line-height: 1.1; }
 .kicker { color: var(--primary-text); font-size: 0.75rem; font-weight: 700; letter-spacing: 0.09em; text-transform: uppercase; }
 .note { color: var(--soft-ink); }
-
-.controls { grid-area: controls; display: grid; gap: 0.6rem; text-align: center; }
-.controls p { margin: 0; }
-.news { font: 700 1.2rem var(--font-heading); }
-.outlook { color: var(--soft-ink); }
-.urgent { color: light-dark(#a52a14, #ffab98); font-weight: 600; }
-.buttons { display: flex; justify-content: center; gap: 0.5rem; }

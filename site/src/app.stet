@@ -10,7 +10,7 @@ import ./motion
 import ./orders { Orders }
 import ./picker { Picker }
 import ./play
-import ./words
+import ./controls { Controls }
 
 var is_picking = false
 
@@ -50,23 +50,4 @@ view Heading() {
     <h2>{@heading.title}</h2>
     <p class="note">{@heading.note}</p>
   </hgroup>
-}
-
-view Controls() {
-  live is_untouched = play.game.harvests.is_empty()
-
-  <div class="controls">
-    <div role="status">
-      <p class="news">{words.news(play.game)}</p>
-      <p class="outlook" class.urgent={play.game.is_short_of_time()}>{words.outlook(play.game)}</p>
-    </div>
-    <div class="buttons">
-      <button disabled={@is_untouched} on.click={play.undo()}>
-        <Icon name={icons.undo_2}/>"Undo"
-      </button>
-      <button disabled={@is_untouched} on.click={play.go_back(0)}>
-        <Icon name={icons.rotate_ccw}/>"Start over"
-      </button>
-    </div>
-  </div>
 }

@@ -1,6 +1,7 @@
 // The comb that the player harvests from, by mouse, finger or keyboard.
 import ./frame { Cell }
 import ./geometry { Direction, center }
+import ./hints
 import ./motion
 import ./picture
 import ./play
@@ -31,6 +32,7 @@ pub view Board() {
       } else {
         <picture.Patches comb={@comb} orders={play.game.ready_orders()}/>
         <picture.Outline frame={@comb.frame} cells={play.aimed_patch}/>
+        <picture.Outline frame={@comb.frame} cells={hints.patch} is_dashed/>
         <picture.Paths frame={@comb.frame} blossom={play.game.next_blossom()}/>
       }
     </g>
@@ -43,6 +45,8 @@ pub view Board() {
 // An invisible button over a cell. It stays in its place while the honey moves under it.
 view Target(cell: Cell) {
   live comb = play.game.comb
+  live batch = @comb.batch_of(@comb.patch_at(cell))
+  live remark = if hints.patch.has(cell) { ", hinted" } else { "" }
 
   <use
     id="cell-{cell}"
@@ -51,7 +55,7 @@ view Target(cell: Cell) {
     transform={center(@comb.frame.places[cell]).translation()}
     role="button"
     tabindex={if cell == min(@cursor, @comb.cells.size - 1) { 0 } else { -1 }}
-    aria-label="{@comb.batch_of(@comb.patch_at(cell)).label()}, {geometry.address(@comb.frame, cell)}"
+    aria-label="{@batch.label()}, {geometry.address(@comb.frame, cell)}{@remark}"
     aria-disabled={play.game.is_over()}
     on.pointermove={if not event.touch { play.aim_at(cell) }}
     on.pointerdown={begin_press(cell, is_finger: event.touch)}

@@ -19,14 +19,18 @@
 
 .outline { fill: none; stroke: #fff; stroke-width: 4; stroke-linecap: round; }
 .outline .shadow { stroke: #33200d; stroke-width: 7; }
+.dashed { stroke: #7fe3ff; stroke-dasharray: 3 7; }
+.dashed .shadow { stroke-dasharray: none; }
 
 .arrow { fill: #fffaf0; stroke: #38200b; stroke-width: 0.8; stroke-linejoin: round; }
 
 @media (prefers-reduced-motion: no-preference) {
   .fits .seal { animation: beckon 1.6s ease-in-out infinite; }
+  .dashed { animation: march 0.7s linear infinite; }
   .gate { animation: arrive 0.4s ease-out; }
   :global([aria-busy="true"]) .gate { animation: none; }
 }
 
 @keyframes beckon { 50% { scale: 1.14; } }
 @keyframes arrive { from { opacity: 0; } }
+@keyframes march { to { stroke-dashoffset: -10; } }
