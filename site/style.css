@@ -22,6 +22,8 @@ body {
 h2 { font-family: var(--font-heading); }
 
 dialog { color: inherit; background: var(--paper); }
+dialog > header { display: flex; align-items: center; justify-content: space-between; }
+dialog > header h2 { margin: 0; font-size: 1.5rem; }
 
 :is(button, .button):not(.primary, .ghost) {
   color: inherit;

@@ -136,7 +136,7 @@ pub const chapters: List<Chapter> = [
   },
 ]
 
-fn comb_of(shape: Shape, letters: Str) -> Comb {
+pub fn comb_of(shape: Shape, letters: Str) -> Comb {
   Comb.of(shape.frame(), honeys(letters)) else panic("the letters don't fill the shape")
 }
 

@@ -1,26 +1,46 @@
 // The page as a whole.
 import icons { Icon }
+import site
+import widgets/shortcuts
 import widgets/toasts
 import ./art
 import ./board { Board }
 import ./calendar { Calendar }
-import ./forecast { Forecast }
+import ./commands { Action }
+import ./controls { Controls }
 import ./ending { Ending }
+import ./forecast { Forecast }
+import ./help { Help }
+import ./hints
 import ./motion
 import ./orders { Orders }
 import ./picker { Picker }
 import ./play
-import ./controls { Controls }
 
-var is_picking = false
+const config = site.Config { base: "./" }
+
+type Overlay = picker | help
+
+var overlay: Overlay? = none
+var listener = shortcuts.Listener()
+
+fn run(command: Action) {
+  match command {
+    :undo => play.undo()
+    :start_over => play.go_back(0)
+    :hint => hints.ask()
+    :seasons => @overlay = :picker
+    :help => @overlay = :help
+  }
+}
 
 view Page() {
-  <div class="page">
+  <div
+    class="page"
+    on.keydown={if @listener.press(event, commands.all) is some(command) { run(command) }}
+  >
     <art.Definitions/>
-    <header class="masthead">
-      <h1><art.Token honey={:clover}/>"A Year of Honey"</h1>
-      <button on.click={@is_picking = true}><Icon name={icons.layout_grid}/>"Seasons"</button>
-    </header>
+    <Masthead/>
     <main>
       <div class="side before">
         <Heading/>
@@ -28,7 +48,7 @@ view Page() {
       </div>
       <div class="stage">
         <Board/>
-        if play.game.is_over() and not motion.is_busy { <Ending on.browse={@is_picking = true}/> }
+        if play.game.is_over() and not motion.is_busy { <Ending on.browse={run(:seasons)}/> }
       </div>
       <div class="side after">
         <Orders key={play.choice.name()} game={play.game}/>
@@ -36,9 +56,22 @@ view Page() {
       </div>
       <Controls/>
     </main>
-    if @is_picking { <Picker on.close={@is_picking = false}/> }
+    if @overlay == :picker { <Picker on.close={@overlay = none}/> }
+    if @overlay == :help { <Help on.close={@overlay = none}/> }
     <toasts.ToastList/>
   </div>
+}
+
+view Masthead() {
+  <header class="masthead">
+    <h1><art.Token honey={:clover}/>"A Year of Honey"</h1>
+    <button class="ghost" aria-label="How to play" on.click={run(:help)}>
+      <Icon name={icons.circle_help}/><span class="roomy-only">"How to play"</span>
+    </button>
+    <button aria-label="Seasons" on.click={run(:seasons)}>
+      <Icon name={icons.layout_grid}/><span class="roomy-only">"Seasons"</span>
+    </button>
+  </header>
 }
 
 view Heading() {

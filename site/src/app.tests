@@ -69,3 +69,30 @@ test "Undo takes back one harvest and its jar, and Start over takes back all" {
   tab.click("Start over")
   expect tab.screen() == start and drawn_honey(tab) == "ccchchclclhllhlhhl"
 }
+
+test "the shortcuts undo, start over, hint and open the dialogs, but not from inside one" {
+  tab = open_tab("/")
+  harvest(tab, [7, 7])
+  tab.press("u")
+  expect status(tab)[1] == "2 orders to fill in 3 months."
+  tab.press("?")
+  expect tab.is_visible("How to keep bees")
+  tab.press("r")
+  tab.press("escape")
+  expect status(tab)[1] == "2 orders to fill in 3 months."
+  tab.press("r")
+  tab.press("u")
+  expect status(tab)[1] == "2 orders to fill in 4 months."
+  tab.press("h")
+  expect tab.count(css(".dashed")) == 1
+  tab.press("s")
+  expect tab.is_visible("Choose a season")
+}
+
+test "the example in the rules merges three patches of clover into one" {
+  tab = open_tab("/")
+  tab.click("How to play")
+  expect tab.count(css(".help li:first-child .patch.clover")) == 3
+  expect tab.count(css(".help li:last-child .patch.clover")) == 1
+  expect tab.texts(css(".help .fits .size")) == ["5"]
+}

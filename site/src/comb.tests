@@ -1,12 +1,8 @@
 import random
+import ./almanac { comb_of }
 import ./frame { Cell }
-import ./honey { Honey, from_letters }
+import ./honey { Honey }
 import ./shapes { Shape }
-
-pub fn comb_of(shape: Shape, letters: Str) -> Comb {
-  cells = from_letters(letters) else panic("a letter isn't a honey")
-  Comb.of(shape.frame(), cells) else panic("the letters don't fill the shape")
-}
 
 pub fn random_comb(shape: Shape, seed: u32) -> Comb {
   var rng = random.new(seed)

@@ -1,8 +1,8 @@
 // The words and buttons under the comb.
+import icons { Icon }
 import ./hints
 import ./play
 import ./words
-import icons { Icon }
 
 pub view Controls() {
   live is_untouched = play.game.harvests.is_empty()
@@ -22,7 +22,11 @@ pub view Controls() {
 }
 
 view Status() {
-  live lines = if hints.hint is some(hint) { hint.lines(play.game) } else { (words.news(play.game), words.outlook(play.game)) }
+  live lines = if hints.hint is some(hint) {
+    hint.lines(play.game)
+  } else {
+    (words.news(play.game), words.outlook(play.game))
+  }
 
   <div role="status">
     <p class="news">{@lines.0}</p>

@@ -1,4 +1,4 @@
-import ./comb { comb_of }
+import ./almanac { comb_of }
 import ./honey { Batch }
 
 // Along the snail's one path, the two clover cells are kept apart by three of heather.

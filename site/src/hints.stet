@@ -17,7 +17,7 @@ pub live patch: List<Cell> = if @hint is some(:harvest(cell, _)) {
   []
 }
 
-fn ask() {
+pub fn ask() {
   if play.game.is_won() { return }
   @given = (play.game, hint_from(play.season.advise(play.game), play.game))
 }

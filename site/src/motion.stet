@@ -58,7 +58,7 @@ pub view Sliding(shown: Flow) {
 
 pub view Leaving(shown: Flow) { <Sprites sprites={shown.leaving(@seconds, @jar)}/> }
 
-view Sprites(sprites: [Sprite]) {
+pub view Sprites(sprites: [Sprite]) {
   for i, sprite in sprites key i {
     <g class="sprite" transform="{sprite.at.translation()} scale({sprite.scale.to_fixed(3)})">
       <art.Drop honey={sprite.honey}/>

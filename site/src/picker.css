@@ -1,8 +1,5 @@
 .picker { width: min(58rem, 100vw - 2rem); max-width: none; }
 
-header { display: flex; align-items: center; justify-content: space-between; }
-h2 { margin: 0; font-size: 1.5rem; }
-
 ol {
   display: grid;
   grid-template-columns: repeat(auto-fill, minmax(min(8.25rem, 28%), 1fr));

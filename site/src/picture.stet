@@ -67,7 +67,9 @@ pub view Links(frame: Frame, cells: [Cell], honey: Honey) {
 pub view Outline(frame: Frame, cells: [Cell], is_dashed: Bool = false) {
   if not cells.is_empty() {
     walls = geometry.outline(frame, cells)
-    <g class="outline" class.dashed={is_dashed}><path class="shadow" d={walls}/><path d={walls}/></g>
+    <g class="outline" class.dashed={is_dashed}>
+      <path class="shadow" d={walls}/><path d={walls}/>
+    </g>
   }
 }
 

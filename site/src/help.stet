@@ -1,0 +1,66 @@
+// The rules, with a worked example that's played by the game's own code.
+import icons { Icon }
+import widgets/dialog
+import widgets/shortcuts
+import ./almanac
+import ./commands
+import ./flow { Flow }
+import ./geometry
+import ./motion
+import ./picture
+
+const before = almanac.comb_of(:small_star, "hc c  hc l  cl l  ll h  hl h  ch l")
+const taken = before.patch_at(0)
+const after = before.repacked(taken, :lime)
+
+pub view Help(on.close) {
+  <dialog.Dialog class="help" aria-labelledby="help-title" on.close={on.close()}>
+    <header>
+      <h2 id="help-title">"How to keep bees"</h2>
+      <button class="ghost icon" aria-label="Close" on.click={on.close()}>
+        <Icon name={icons.x}/>
+      </button>
+    </header>
+    <ol>
+      <Step
+        title="Harvest a patch"
+        text="You take all of the touching cells of one color, and get one measure from each."
+      >
+        <picture.Patches comb={before} orders={[]}/>
+        <picture.Outline frame={before.frame} cells={taken}/>
+      </Step>
+      <Step
+        title="The bees repack"
+        text="Honey slides inward along the arrows, in order. The calendar’s next blossom fills the gaps."
+      >
+        <motion.Sprites sprites={Flow(before, taken, :lime).sliding(0.0)}/>
+        <picture.Paths frame={before.frame} blossom={:lime}/>
+      </Step>
+      <Step
+        title="Fill the orders"
+        text="An order takes one harvest of exactly its size. A patch that fits has a ring round its number."
+      >
+        <picture.Patches comb={after} orders={[after.batch_of(after.patch_at(0))]}/>
+      </Step>
+    </ol>
+    <p>
+      "Each harvest takes a month. Fill every order before the calendar runs out for a blue rosette, "
+      "and in the fewest harvests possible for a gold one. Undo and hints are free."
+    </p>
+    <div class="keys">
+      <p>"On the comb, the arrow keys move and Enter harvests."</p>
+      <shortcuts.Sheet commands={commands.all}/>
+    </div>
+  </dialog.Dialog>
+}
+
+view Step(title: Str, text: Str, children: view()) {
+  <li>
+    <svg viewBox={geometry.view_box(before.frame, geometry.room_for_bees)} aria-hidden="true">
+      <picture.Wax frame={before.frame}/>
+      children()
+    </svg>
+    <h3>{title}</h3>
+    <p>{text}</p>
+  </li>
+}
