@@ -16,7 +16,7 @@
 
 body {
   color: var(--ink);
-  background: linear-gradient(light-dark(#fdf6e1, #17141f), light-dark(#fbe7b7, #2c2015)) fixed;
+  background: linear-gradient(light-dark(#fdf6e1, #17141f), light-dark(#fbe7b7, #2c2015));
 }
 
 h2 { font-family: var(--font-heading); }
@@ -42,6 +42,11 @@ dialog > header h2 { margin: 0; font-size: 1.5rem; }
 }
 
 .panel > h2 { margin: 0 0 0.6rem; font-size: 1.15rem; }
+
+@media (max-width: 46rem), (orientation: portrait) and (max-width: 64rem) {
+  .panel { padding: 0.35rem; border-radius: 0.8rem; }
+  .panel > h2 { margin: 0 0 0.2rem; font-size: 0.95rem; text-align: center; }
+}
 
 /* Anything that's the color of a honey has one of these classes. */
 .clover { --honey-light: #ffe680; --honey: #fcc932; --honey-deep: #eba817; --honey-ink: #5c3503; }

@@ -1,14 +1,14 @@
 .page { display: grid; grid-template-rows: auto 1fr; min-height: 100dvh; }
 
-.masthead { display: flex; align-items: center; gap: 0.25rem; padding: 0.75rem 1.5rem; }
+.masthead { display: flex; align-items: center; gap: 0.5rem; padding: 0.75rem 1.5rem; }
 h1 { display: flex; align-items: center; gap: 0.5rem; margin: 0 auto 0 0; font-size: 1.5rem; }
 
 main {
   display: grid;
   grid-template:
-    "before stage after" minmax(22rem, 1fr)
+    "before stage after" minmax(19rem, 1fr)
     "before controls after" auto
-    / 15.5rem minmax(0, 1fr) 21rem;
+    / clamp(12.5rem, 19vw, 16rem) minmax(0, 1fr) clamp(15rem, 26vw, 22rem);
   gap: 0.25rem 1.25rem;
   width: 100%;
   max-width: 90rem;
@@ -17,7 +17,7 @@ main {
   padding: 0 1.5rem 1.25rem;
 }
 
-.side { display: grid; align-content: start; gap: 1rem; padding-top: 0.75rem; }
+.side { display: grid; grid-template-columns: minmax(0, 1fr); align-content: start; gap: 1rem; padding-top: 0.75rem; }
 .before { grid-area: before; }
 .after { grid-area: after; }
 
@@ -29,3 +29,30 @@ main {
 .heading h2 { font-size: 1.8rem; line-height: 1.1; }
 .kicker { color: var(--primary-text); font-size: 0.75rem; font-weight: 700; letter-spacing: 0.09em; text-transform: uppercase; }
 .note { color: var(--soft-ink); }
+
+/* On a phone or an upright tablet, the comb goes between the calendar and the jars. */
+@media (max-width: 46rem), (orientation: portrait) and (max-width: 64rem) {
+  .masthead { gap: 0.25rem; padding: 0.5rem 0.6rem; }
+  h1 { --token-size: 1.6rem; font-size: 1.2rem; }
+  .roomy-only { display: none; }
+
+  main {
+    grid-template:
+      "before" auto
+      "stage" minmax(min(80vw, 26rem), 1fr)
+      "after" auto
+      "controls" auto
+      / minmax(0, 1fr);
+    max-width: 44rem;
+    max-height: none;
+    padding: 0 0.6rem 0.75rem;
+  }
+
+  .side { gap: 0.4rem; padding: 0; }
+  .after { grid-template-columns: minmax(0, 1fr) minmax(0, 1fr); }
+
+  .heading { grid-template-columns: 1fr auto; align-items: baseline; gap: 0 0.5rem; }
+  .heading h2 { order: -1; font-size: 1.25rem; }
+  .kicker { font-size: 0.65rem; }
+  .note { grid-column: 1 / -1; font-size: 0.8rem; line-height: 1.3; }
+}

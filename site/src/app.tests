@@ -24,10 +24,8 @@ test "a harvest takes the patch, packs the rest inward and refills with the mark
   expect tab.count(css(".gate .lime")) == 12
   harvest(tab, [3])
   expect drawn_honey(tab) == "ccccllclclhllhlhhl"
-  expect status(tab) == [
-    "2 heather fits no open order, so the bees keep it for winter.",
-    "2 orders to fill in 3 months.",
-  ]
+  expect status(tab)
+    == ["2 heather fits no open order, so the bees keep it.", "2 orders to fill in 3 months."]
   expect tab.texts(css(".calendar small")) == ["Took 2 heather", "Next refill"]
   expect tab.texts(css(".calendar [aria-current] .blossom")) == ["Clover"]
   expect tab.count(css(".gate .clover")) == 12
@@ -95,4 +93,15 @@ test "the example in the rules merges three patches of clover into one" {
   expect tab.count(css(".help li:first-child .patch.clover")) == 3
   expect tab.count(css(".help li:last-child .patch.clover")) == 1
   expect tab.texts(css(".help .fits .size")) == ["5"]
+}
+
+test "the largest season fits each size of screen, with nothing over the comb" {
+  tab = open_tab("/?season=12")
+  for (width, height) in [(320, 640), (390, 800), (768, 1024), (844, 390), (1280, 720)] {
+    tab.resize(width, height)
+    expect not tab.overflows_horizontally(css("html"))
+    comb = tab.bounding_box(css(".board .rim"))
+    expect comb.width > 240.0
+    expect not tab.bounding_boxes(css(".panel, .controls")).any(box => box.overlaps(comb))
+  }
 }

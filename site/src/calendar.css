@@ -26,3 +26,12 @@ li[aria-current] small { color: inherit; }
 .past { color: var(--soft-ink); }
 .past .blossom { font-weight: 400; }
 .past :global(.token) { opacity: 0.4; scale: 0.75; }
+
+@media (max-width: 46rem), (orientation: portrait) and (max-width: 64rem) {
+  ol { grid-auto-flow: column; grid-auto-columns: minmax(0, 1fr); }
+  li { --token-size: 1.6rem; flex-direction: column; gap: 0; padding: 0.15rem 0 0.25rem; }
+  .month { width: auto; font-size: 0.8rem; }
+
+  /* The words are still there for a screen reader. */
+  h2, .detail { position: absolute; width: 1px; overflow: hidden; clip-path: inset(50%); white-space: nowrap; }
+}

@@ -1,6 +1,16 @@
 .controls { grid-area: controls; display: grid; gap: 0.6rem; text-align: center; }
 .controls p { margin: 0; }
-.news { font: 700 1.2rem var(--font-heading); }
+
+/* There's room for an extra line, so that a long message doesn't move the comb. */
+[role="status"] { display: grid; align-content: end; min-height: 3.9rem; line-height: 1.3; }
+.news { font: 700 clamp(1rem, 1.5vw, 1.25rem)/1.2 var(--font-heading); }
 .outlook { color: var(--soft-ink); }
 .urgent { color: light-dark(#a52a14, #ffab98); font-weight: 600; }
 .buttons { display: flex; justify-content: center; gap: 0.5rem; }
+
+@media (max-width: 46rem), (orientation: portrait) and (max-width: 64rem) {
+  .controls { gap: 0.4rem; }
+  [role="status"] { align-content: center; min-height: 3.4rem; line-height: 1.2; }
+  .news { font-size: 0.95rem; }
+  .outlook { font-size: 0.8rem; }
+}

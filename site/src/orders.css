@@ -1,6 +1,7 @@
 /* The stripe in the background is the shelf that the jars stand on. */
 ul {
   --jar-height: 6rem;
+  container-type: inline-size;
   display: flex;
   justify-content: space-evenly;
   margin: 0;
@@ -9,11 +10,20 @@ ul {
   background: linear-gradient(#c98d4b 60%, #96602b 0) 0 var(--jar-height) / 100% 0.5rem no-repeat;
 }
 
-li { display: grid; flex: 0 1 6rem; justify-items: center; min-width: 0; margin: 0; line-height: 1.25; }
-strong { margin-top: 0.9rem; font-size: 0.9rem; white-space: nowrap; }
-small { color: var(--soft-ink); font-size: 0.75rem; white-space: nowrap; }
+li {
+  display: grid;
+  flex: 0 1 6rem;
+  grid-template-columns: minmax(0, 1fr);
+  justify-items: center;
+  min-width: 0;
+  margin: 0;
+  line-height: 1.25;
+}
 
-.jar { height: var(--jar-height); overflow: visible; }
+strong { margin-top: 0.9rem; font-size: min(0.9rem, 4.6cqi); white-space: nowrap; }
+small { color: var(--soft-ink); font-size: min(0.75rem, 4.2cqi); white-space: nowrap; }
+
+.jar { max-width: 94%; height: var(--jar-height); overflow: visible; }
 .glass, .mouth { fill: light-dark(#eef5f2, #ffffff1c); stroke: light-dark(#8fa39c, #9a9388); stroke-width: 2; }
 .mouth { fill: light-dark(#eef5f2, #4a4238); }
 .gleam { stroke: #fff; stroke-width: 3; stroke-linecap: round; opacity: 0.55; }
@@ -37,3 +47,10 @@ text { fill: var(--honey-ink); font: 700 21px var(--font-sans); text-anchor: mid
 .filled .label { fill: #fffaf0; }
 .filled .emblem { fill: var(--honey-deep); opacity: 1; }
 .filled text { fill: #33200d; }
+
+@media (max-width: 46rem), (orientation: portrait) and (max-width: 64rem) {
+  .orders { display: grid; grid-template-rows: auto 1fr; align-items: center; }
+  ul { --jar-height: min(15vw, 6rem); }
+  strong { font-size: min(0.85rem, 6.4cqi); text-align: center; white-space: normal; word-spacing: 100vw; }
+  small { display: none; }
+}

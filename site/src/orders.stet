@@ -29,7 +29,7 @@ pub view Orders(game: Game) {
 }
 
 view Jar(order: Batch) {
-  <svg class="jar" viewBox="0 0 80 105" aria-hidden="true">
+  <svg class="jar" viewBox="0 0 80 105" preserveAspectRatio="xMidYMax" aria-hidden="true">
     <path class="glass" d={glass}/>
     <rect class="contents" x="9.5" y="30" width="61" height="69.5" rx="9"/>
     <path class="gleam" d="M 13.5 42 V 88"/>

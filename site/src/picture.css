@@ -6,6 +6,7 @@
 .flat { fill: var(--honey); }
 .links { fill: none; stroke: var(--honey-deep); stroke-width: 30; }
 
+.numeral { scale: var(--numeral-scale, 1); }
 .seal { fill: none; }
 
 .size {

@@ -38,8 +38,10 @@ pub view Patches(comb: Comb, orders: [Batch]) {
         <g class="cell" transform={center(comb.frame.places[cell]).translation()}>
           <art.Drop honey={batch.honey} has_emblem={not is_numbered}/>
           if is_numbered {
-            <circle class="seal" r="14"/>
-            <text class="size" y="6.5">"{patch.size}"</text>
+            <g class="numeral">
+              <circle class="seal" r="14"/>
+              <text class="size" y="6.5">"{patch.size}"</text>
+            </g>
           }
         </g>
       }

@@ -40,7 +40,7 @@ pub fn from_recipe(recipe: Recipe, edit rng: Rng) -> Season {
   frame = recipe.shape.frame()
   loop {
     cells = List.filled_by(frame.places.size, _ => Honey.all[rng.below(3)])
-    comb = Comb.of(frame, cells) else panic("there's honey for each cell")
+    comb = Comb.of(copy frame, cells) else panic("there's honey for each cell")
     puzzle = draft(recipe, comb, edit rng) else continue
     season = Season.solved(puzzle) else continue
     if season.par() == recipe.orders + recipe.merges { return season }

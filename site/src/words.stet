@@ -16,7 +16,7 @@ pub fn news(game: Game) -> Text {
   latest = game.harvests.last() else return "Harvest a patch that’s exactly the size of an order."
   taken = latest.batch.label()
   if game.fills_order(game.harvests.size - 1) { return "{taken} fills an order!" }
-  "{taken} fits no open order, so the bees keep it for winter."
+  "{taken} fits no open order, so the bees keep it."
 }
 
 // How the orders stand against the calendar.
