@@ -1,4 +1,4 @@
-.page { display: grid; grid-template-rows: auto 1fr; min-height: 100dvh; }
+.page { position: relative; isolation: isolate; display: grid; grid-template-rows: auto 1fr; min-height: 100dvh; }
 
 .masthead { display: flex; align-items: center; gap: 0.5rem; padding: 0.75rem 1.5rem; }
 h1 { display: flex; align-items: center; gap: 0.5rem; margin: 0 auto 0 0; font-size: 1.5rem; }

@@ -12,6 +12,7 @@ import ./ending { Ending }
 import ./forecast { Forecast }
 import ./help { Help }
 import ./hints
+import ./meadow { Meadow }
 import ./motion
 import ./orders { Orders }
 import ./picker { Picker }
@@ -40,6 +41,7 @@ view Page() {
     on.keydown={if @listener.press(event, commands.all) is some(command) { run(command) }}
   >
     <art.Definitions/>
+    <Meadow blossom={play.game.next_blossom()}/>
     <Masthead/>
     <main>
       <div class="side before">

@@ -29,6 +29,7 @@ test "a harvest takes the patch, packs the rest inward and refills with the mark
   expect tab.texts(css(".calendar small")) == ["Took 2 heather", "Next refill"]
   expect tab.texts(css(".calendar [aria-current] .blossom")) == ["Clover"]
   expect tab.count(css(".gate .clover")) == 12
+  expect tab.count(css(".in-flower.clover")) > 0 and tab.count(css(".in-flower:not(.clover)")) == 0
 }
 
 test "exact harvests fill their jars, and the last one wins" {
