@@ -27,13 +27,17 @@ pub view Board() {
       <picture.Wax frame={@comb.frame}/>
       if motion.flow is some(flow) {
         <motion.Sliding shown={flow}/>
-        <picture.Paths frame={@comb.frame} blossom={flow.blossom}/>
+        <picture.Paths frame={@comb.frame} blossom={flow.blossom} taken={flow.taken}/>
         <motion.Leaving shown={flow}/>
       } else {
         <picture.Patches comb={@comb} orders={play.game.ready_orders()}/>
         <picture.Outline frame={@comb.frame} cells={play.aimed_patch}/>
         <picture.Outline frame={@comb.frame} cells={hints.patch} is_dashed/>
-        <picture.Paths frame={@comb.frame} blossom={play.game.next_blossom()}/>
+        <picture.Paths
+          frame={@comb.frame}
+          blossom={play.game.next_blossom()}
+          taken={play.aimed_patch}
+        />
       }
     </g>
     <g on.pointerleave={if not event.touch { play.aim_at(none) }}>

@@ -72,3 +72,17 @@ test "Undo in the middle of the animation puts the comb straight back" {
   harvest(tab, [3])
   expect drawn_honey(tab) == "ccccllclclhllhlhhl"
 }
+
+test "the arrows point inward, and only those behind the aimed patch stay bright" {
+  tab = open_tab("/")
+  expect tab.count(css(".arrow.idle")) == 0
+
+  // This patch is the inner cell of a path of two, and the whole of a path of one.
+  tab.hover(cell(3))
+  expect tab.count(css(".arrow:not(.idle)")) == 3
+
+  // This is the outer cell of the path that runs in from the southwest.
+  tab.hover(cell(7))
+  expect tab.attribute(css(".arrow:not(.idle)"), "transform")
+    == "translate(-65.0 112.5) rotate(-60)"
+}

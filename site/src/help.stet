@@ -34,7 +34,7 @@ pub view Help(on.close) {
         text="Honey slides inward along the arrows, in order. The calendar’s next blossom fills the gaps."
       >
         <motion.Sprites sprites={Flow(before, taken, :lime).sliding(0.0)}/>
-        <picture.Paths frame={before.frame} blossom={:lime}/>
+        <picture.Paths frame={before.frame} blossom={:lime} taken={taken}/>
       </Step>
       <Step
         title="Fill the orders"

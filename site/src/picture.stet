@@ -75,16 +75,19 @@ pub view Outline(frame: Frame, cells: [Cell], is_dashed: Bool = false) {
   }
 }
 
-// An arrow for each step that honey can take. A bee brings the next blossom to each gate.
-pub view Paths(frame: Frame, blossom: Honey?) {
+// An arrow for each step that honey can take, and a bee with the next blossom at each gate. If
+// `taken` has any cells, the arrows that wouldn't carry honey after that harvest are faded.
+pub view Paths(frame: Frame, blossom: Honey?, taken: [Cell] = []) {
   for i, path in frame.paths key i {
     stops = geometry.stops(frame, path)
     <g class="path">
       for step in 1..stops.size {
         (from, to) = (stops[step], stops[step - 1])
+        has_gap_ahead = taken.any(cell => path.from <= cell < path.from + step)
         <path
           class="arrow"
-          d="M -8 -1.4 H 0.5 V -4.4 L 8 0 L 0.5 4.4 V 1.4 H -8 Z"
+          class.idle={not taken.is_empty() and not has_gap_ahead}
+          d="M -12 -1.3 H 1.5 V -4.6 L 10 0 L 1.5 4.6 V 1.3 H -12 Z"
           transform="{from.toward(to, 0.5).translation()} rotate({from.degrees_to(to).round()})"
         />
       }
