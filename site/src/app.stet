@@ -3,6 +3,7 @@ import icons { Icon }
 import site
 import widgets/shortcuts
 import widgets/toasts
+import ./sound
 import ./art
 import ./board { Board }
 import ./calendar { Calendar }
@@ -67,6 +68,7 @@ view Page() {
 view Masthead() {
   <header class="masthead">
     <h1><art.Token honey={:clover}/>"A Year of Honey"</h1>
+    <sound.Switch/>
     <button class="ghost" aria-label="How to play" on.click={run(:help)}>
       <Icon name={icons.circle_help}/><span class="roomy-only">"How to play"</span>
     </button>

@@ -106,3 +106,11 @@ test "the largest season fits each size of screen, with nothing over the comb" {
     expect not tab.bounding_boxes(css(".panel, .controls")).any(box => box.overlaps(comb))
   }
 }
+
+test "sound stays off once it's been switched off" {
+  tab = open_tab("/")
+  expect tab.attribute("Sound", "aria-checked") == "true"
+  tab.click("Sound")
+  tab.reload()
+  expect tab.attribute("Sound", "aria-checked") == "false"
+}

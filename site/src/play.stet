@@ -2,6 +2,7 @@
 import router
 import storage
 import widgets/toasts
+import ./sound
 import ./choice { Choice }
 import ./diary { Diary }
 import ./flow { Flow }
@@ -52,7 +53,9 @@ pub fn harvest(cell: Cell) {
   var next = copy @game
   blossom = next.next_blossom() else return
   patch = next.harvest(cell) else return
-  motion.show(Flow(@game.comb, patch, blossom), next.order_filled_in(@game.harvests.size))
+  order = next.order_filled_in(@game.harvests.size)
+  motion.show(Flow(@game.comb, patch, blossom), order)
+  sound.harvest(patch.size, fills_order: order is not none)
   save(next)
 }
 
