@@ -47,7 +47,7 @@ view Page() {
     <main>
       <div class="side before">
         <Heading/>
-        <Calendar game={play.game}/>
+        <Calendar game={play.game} par={play.season.par()}/>
       </div>
       <div class="stage">
         <Board/>

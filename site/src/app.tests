@@ -13,6 +13,7 @@ test "the first screen shows the comb, its patches' sizes, the calendar and the 
   expect tab.count(css(".board .arrow")) == 18
   expect tab.texts(css(".calendar .month")) == ["May", "Jun", "Jul", "Aug"]
   expect tab.texts(css(".calendar .blossom")) == ["Lime", "Clover", "Heather", "Clover"]
+  expect tab.texts(css(".par")) == ["Finish in July for a gold rosette."]
   expect tab.texts(css(".orders strong")) == ["5 clover", "4 lime"]
   expect tab.texts(css(".jar text")) == ["5", "4"]
   expect status(tab)[1] == "2 orders to fill in 4 months."

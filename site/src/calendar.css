@@ -23,6 +23,8 @@ li[aria-current] {
 small { display: flex; align-items: center; gap: 0.25rem; color: var(--soft-ink); }
 li[aria-current] small { color: inherit; }
 
+.par { margin: 0.5rem 0 0; color: var(--soft-ink); font-size: 0.8rem; text-align: center; }
+
 .past { color: var(--soft-ink); }
 .past .blossom { font-weight: 400; }
 .past :global(.token) { opacity: 0.4; scale: 0.75; }
@@ -33,5 +35,5 @@ li[aria-current] small { color: inherit; }
   .month { width: auto; font-size: 0.8rem; }
 
   /* The words are still there for a screen reader. */
-  h2, .detail { position: absolute; width: 1px; overflow: hidden; clip-path: inset(50%); white-space: nowrap; }
+  h2, .detail, .par { position: absolute; width: 1px; overflow: hidden; clip-path: inset(50%); white-space: nowrap; }
 }

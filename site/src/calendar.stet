@@ -4,7 +4,8 @@ import ./art
 import ./game { Game }
 import ./words
 
-pub view Calendar(game: Game) {
+// `par` is the fewest harvests that can fill the orders.
+pub view Calendar(game: Game, par: Size) {
   <section class="calendar panel" aria-labelledby="calendar-title">
     <h2 id="calendar-title">"Blossom calendar"</h2>
     <ol>
@@ -30,5 +31,6 @@ pub view Calendar(game: Game) {
         </li>
       }
     </ol>
+    <p class="par">"Finish in {words.month_name(game.puzzle, par - 1)} for a gold rosette."</p>
   </section>
 }

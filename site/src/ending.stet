@@ -1,7 +1,6 @@
 // The card that's laid over the comb when a season ends.
 import browser
 import icons { Icon }
-import router
 import widgets/toasts
 import ./art
 import ./diary { rosette_for }
@@ -60,7 +59,7 @@ view Lost() {
 }
 
 fn copy_link() {
-  if await Clipboard.write(window.origin + router.url) {
+  if await Clipboard.write(window.location.href) {
     toasts.show("The link is copied.", kind: :success)
   } else {
     toasts.show("This browser wouldn’t copy it. The page’s own address is the link.")
