@@ -115,3 +115,10 @@ test "sound stays off once it's been switched off" {
   tab.reload()
   expect tab.attribute("Sound", "aria-checked") == "false"
 }
+
+test "clicking and pressing at random breaks nothing" {
+  set_time_limit(2m)
+  tab = open_tab("/?season={each("1", "12", "gentle-3", "9999-12-31")}")
+  tab.run_random_steps(40)
+  expect tab.count(css(".target")) >= 18
+}

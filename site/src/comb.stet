@@ -126,3 +126,23 @@ fn Comb.kept_on(self, path: Path, taken: [Cell]) -> List<Honey> {
 
   kept
 }
+
+// A harvest never disturbs honey that lies further in than the first gap on its path.
+pub proof fn inner_honey_stays(
+  before: Comb,
+  after: Comb,
+  taken: [Cell],
+  blossom: Honey,
+  path: Path,
+  gap: Cell,
+) {
+  require after.is_repacked(before, taken, blossom) and before.frame.paths.has(path)
+  require path.from <= gap <= path.to and every cell in path.from..gap { not taken.has(cell) }
+  claim after.cells[path.from..gap] == before.cells[path.from..gap]
+
+  prove is_path_repacked(after.cells, before.cells, path, taken, blossom)
+  prove range_list(path.from, path.to) == range_list(path.from, gap) + range_list(gap, path.to)
+  prove staying(before.cells, taken, path.from, gap) == before.cells[path.from..gap]
+  prove staying(before.cells, taken, path.from, path.to)
+    == before.cells[path.from..gap] + staying(before.cells, taken, gap, path.to)
+}

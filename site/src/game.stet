@@ -135,6 +135,7 @@ pub fn replay(puzzle: Puzzle, moves: [Cell]) -> Game? {
 // The game as it stood after its first `count` harvests.
 pub fn Game.rewound(self, count: Size) -> Game {
   require count <= @harvests.size
+  claim result.moves() == @moves()[..count] and result.puzzle == @puzzle
 
   replay(@puzzle, @moves()[..count]) else panic("these moves have been played once already")
 }
