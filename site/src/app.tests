@@ -122,3 +122,16 @@ test "clicking and pressing at random breaks nothing" {
   tab.run_random_steps(40)
   expect tab.count(css(".target")) >= 18
 }
+
+test "the calendar's drops and ticks, and the jars' labels, match their words" {
+  tab = open_tab("/")
+  harvest(tab, [7, 9])
+  for month, honey in ["lime", "clover", "heather", "clover"] {
+    row = ".calendar li:nth-child({month + 1})"
+    expect tab.count(css("{row} .drop.{honey}")) == 1
+    expect tab.count(css("{row} small svg")) == if month == 1 { 1 } else { 0 }
+  }
+
+  expect tab.attribute(css("#jar-0.clover .emblem"), "href") == "#emblem-clover"
+  expect tab.attribute(css("#jar-1.lime .emblem"), "href") == "#emblem-lime"
+}

@@ -1,4 +1,6 @@
 import test_tabs { BrowserTab, css, open_blank_tab, open_tab, wait }
+import ./geometry
+import ./shapes { Shape }
 import ./helpers { cell, drawn_honey, harvest, status }
 
 with test_tabs
@@ -10,10 +12,16 @@ test "pointing at a patch shows the comb that harvesting it would leave" {
   tab.hover(cell(5))
   expect forecast_words(tab) == ["If you take 2 heather", "Fills no order. Ready next: 4 lime."]
   expect drawn_honey(tab, picture: ".forecast") == "ccccllclclhllhlhhl"
-  expect drawn_honey(tab) == "ccchchclclhllhlhhl" and tab.count(css(".outline")) == 1
+  expect drawn_honey(tab) == "ccchchclclhllhlhhl"
+  expect tab.attribute(css(".outline .shadow"), "d")
+    == geometry.outline(Shape.small_star.frame(), [5, 3])
+  expect tab.texts(css(".forecast .fits .size")) == ["4"]
 
   tab.hover(cell(9))
   expect forecast_words(tab) == ["If you take 4 lime", "Fills an order."]
+
+  // That leaves another 4 lime, but no order that wants it.
+  expect tab.count(css(".forecast .fits")) == 0
   tab.hover(css("h1"))
   expect forecast_words(tab) == ["Look ahead"] and tab.count(css(".outline")) == 0
 }
@@ -85,4 +93,21 @@ test "the arrows point inward, and only those behind the aimed patch stay bright
   tab.hover(cell(7))
   expect tab.attribute(css(".arrow:not(.idle)"), "transform")
     == "translate(-65.0 112.5) rotate(-60)"
+}
+
+test "in the animation, the bees bring this month's blossom, and the harvest flies to its own jar" {
+  tab = open_tab("/")
+  tab.click(cell(9))
+  wait(520ms)
+  expect tab.count(css(".gate .lime")) == 12
+  expect tab.count(css(".sprite .heather")) == 6 and tab.count(css(".sprite .lime")) == 6 + 4
+  jar = tab.bounding_box(css("#jar-1 .mouth"))
+  expect tab.bounding_boxes(css(".sprite .lime")).count(drop => drop.overlaps(jar)) == 4
+}
+
+test "a harvest that fits no order drains away in its own color" {
+  tab = open_tab("/")
+  tab.click(cell(3))
+  wait(100ms)
+  expect tab.count(css(".sprite .heather")) == 6 and tab.count(css(".sprite .lime")) == 6 + 2
 }
