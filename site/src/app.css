@@ -1,4 +1,10 @@
-.page { position: relative; isolation: isolate; display: grid; grid-template-rows: auto 1fr; min-height: 100dvh; }
+.page {
+  position: relative;
+  isolation: isolate;
+  display: grid;
+  grid-template-rows: auto 1fr;
+  min-height: 100dvh;
+}
 
 .masthead { display: flex; align-items: center; gap: 0.5rem; padding: 0.75rem 1.5rem; }
 h1 { display: flex; align-items: center; gap: 0.5rem; margin: 0 auto 0 0; font-size: 1.5rem; }
@@ -17,7 +23,14 @@ main {
   padding: 0 1.5rem 1.25rem;
 }
 
-.side { display: grid; grid-template-columns: minmax(0, 1fr); align-content: start; gap: 1rem; padding-top: 0.75rem; }
+.side {
+  display: grid;
+  grid-template-columns: minmax(0, 1fr);
+  align-content: start;
+  gap: 1rem;
+  padding-top: 0.75rem;
+}
+
 .before { grid-area: before; }
 .after { grid-area: after; }
 
@@ -27,7 +40,15 @@ main {
 .heading { display: grid; gap: 0.2rem; margin: 0; }
 .heading > * { margin: 0; }
 .heading h2 { font-size: 1.8rem; line-height: 1.1; }
-.kicker { color: var(--primary-text); font-size: 0.75rem; font-weight: 700; letter-spacing: 0.09em; text-transform: uppercase; }
+
+.kicker {
+  color: var(--primary-text);
+  font-size: 0.75rem;
+  font-weight: 700;
+  letter-spacing: 0.09em;
+  text-transform: uppercase;
+}
+
 .note { color: var(--soft-ink); }
 
 /* On a phone or an upright tablet, the comb goes between the calendar and the jars. */

@@ -35,5 +35,11 @@ li[aria-current] small { color: inherit; }
   .month { width: auto; font-size: 0.8rem; }
 
   /* The words are still there for a screen reader. */
-  h2, .detail, .par { position: absolute; width: 1px; overflow: hidden; clip-path: inset(50%); white-space: nowrap; }
+  h2, .detail, .par {
+    position: absolute;
+    width: 1px;
+    overflow: hidden;
+    clip-path: inset(50%);
+    white-space: nowrap;
+  }
 }

@@ -103,6 +103,8 @@ pub fn Comb.repacked(self, taken: [Cell], blossom: Honey) -> Comb {
   var cells = List<Honey>()
   for at, path in @frame.paths {
     invariant cells.size == if at == 0 { 0 } else { @frame.paths[at - 1].to }
+
+    // Adding a path leaves the earlier ones as they were.
     invariant every done in @frame.paths[..at] {
       is_path_repacked(cells, @cells, done, taken, blossom)
     }

@@ -12,7 +12,12 @@
   text-align: center;
 }
 
-.ending :global(.prize) { width: 5.5rem; margin-top: -4rem; filter: drop-shadow(0 3px 3px #1c0e0066); }
+.ending :global(.prize) {
+  width: 5.5rem;
+  margin-top: -4rem;
+  filter: drop-shadow(0 3px 3px #1c0e0066);
+}
+
 .ending h2 { margin: 0; font-size: 1.7rem; line-height: 1.1; }
 p { margin: 0; }
 .row { justify-content: center; }

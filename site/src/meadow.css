@@ -5,7 +5,13 @@
 .near { fill: light-dark(#c8d489, #25351f); }
 
 .stool { fill: none; stroke: light-dark(#a97942, #5c4226); stroke-width: 4; stroke-linecap: round; }
-.straw { fill: light-dark(#eec46c, #8a6a30); stroke: light-dark(#c99842, #5c4226); stroke-width: 1.5; }
+
+.straw {
+  fill: light-dark(#eec46c, #8a6a30);
+  stroke: light-dark(#c99842, #5c4226);
+  stroke-width: 1.5;
+}
+
 .door { fill: light-dark(#6b4420, #ffd166); }
 
 .stem { fill: none; stroke: light-dark(#8fae5a, #43602f); stroke-width: 2; }

@@ -24,7 +24,13 @@ strong { margin-top: 0.9rem; font-size: min(0.9rem, 4.6cqi); white-space: nowrap
 small { color: var(--soft-ink); font-size: min(0.75rem, 4.2cqi); white-space: nowrap; }
 
 .jar { max-width: 94%; height: var(--jar-height); overflow: visible; }
-.glass, .mouth { fill: light-dark(#eef5f2, #ffffff1c); stroke: light-dark(#8fa39c, #9a9388); stroke-width: 2; }
+
+.glass, .mouth {
+  fill: light-dark(#eef5f2, #ffffff1c);
+  stroke: light-dark(#8fa39c, #9a9388);
+  stroke-width: 2;
+}
+
 .mouth { fill: light-dark(#eef5f2, #4a4238); }
 .gleam { stroke: #fff; stroke-width: 3; stroke-linecap: round; opacity: 0.55; }
 
@@ -51,6 +57,13 @@ text { fill: var(--honey-ink); font: 700 21px var(--font-sans); text-anchor: mid
 @media (max-width: 46rem), (orientation: portrait) and (max-width: 64rem) {
   .orders { display: grid; grid-template-rows: auto 1fr; align-items: center; }
   ul { --jar-height: min(15vw, 6rem); }
-  strong { font-size: min(0.85rem, 6.4cqi); text-align: center; white-space: normal; word-spacing: 100vw; }
+
+  strong {
+    font-size: min(0.85rem, 6.4cqi);
+    text-align: center;
+    white-space: normal;
+    word-spacing: 100vw;
+  }
+
   small { display: none; }
 }

@@ -31,7 +31,12 @@ li { display: grid; margin: 0; }
 .chapter > svg:first-child { width: 100%; height: 6rem; }
 .chapter :global(.prize) { position: absolute; top: 0.3rem; right: 0.3rem; width: 2.1rem; }
 
-.extras { display: grid; grid-template-columns: repeat(auto-fit, minmax(15rem, 1fr)); gap: 0.75rem; }
+.extras {
+  display: grid;
+  grid-template-columns: repeat(auto-fit, minmax(15rem, 1fr));
+  gap: 0.75rem;
+}
+
 section { padding: 0.9rem; border-radius: 0.8rem; background: var(--wash); }
 h3 { margin: 0; font: 700 1.15rem var(--font-heading); }
 p { margin: 0.15rem 0 0.7rem; color: var(--soft-ink); }

@@ -23,7 +23,14 @@
 .dashed { stroke: #7fe3ff; stroke-dasharray: 3 7; }
 .dashed .shadow { stroke-dasharray: none; }
 
-.arrow { fill: #fffaf0; stroke: #38200b; stroke-width: 0.8; stroke-linejoin: round; transition: opacity 0.15s; }
+.arrow {
+  fill: #fffaf0;
+  stroke: #38200b;
+  stroke-width: 0.8;
+  stroke-linejoin: round;
+  transition: opacity 0.15s;
+}
+
 .idle { opacity: 0.3; }
 
 @media (prefers-reduced-motion: no-preference) {
