@@ -6,7 +6,7 @@
 .news { font: 700 clamp(1rem, 1.5vw, 1.25rem)/1.2 var(--font-heading); }
 .outlook { color: var(--soft-ink); }
 .urgent { color: light-dark(#a52a14, #ffab98); font-weight: 600; }
-.buttons { display: flex; justify-content: center; gap: 0.5rem; }
+.buttons { display: flex; flex-wrap: wrap; justify-content: center; gap: 0.5rem; }
 
 @media (max-width: 46rem), (orientation: portrait) and (max-width: 64rem) {
   .controls { gap: 0.4rem; }
