@@ -82,3 +82,35 @@ test "the game can be played with storage that's full or garbled" {
   harvest(tab, [9, 17, 0])
   expect status(tab)[1] == "Every order is filled."
 }
+
+// choice.tests pins the same combs, but only a page test runs the JavaScript that players get.
+test "an old link still opens the comb that it did" {
+  (address, honey, calendar, orders) = each(
+    (
+      "gentle-4294967295",
+      "llhcchhclhlchhllhc",
+      "Lime Clover Lime Heather Lime",
+      "11 lime, 6 heather",
+    ),
+    (
+      "2027-01-08",
+      "hlhlhllchllchlhcllhclhlclcchlhhlcclh",
+      "Clover Heather Lime Clover Heather Clover",
+      "14 clover, 7 lime, 10 heather",
+    ),
+  )
+  tab = open_tab("/?season={address}")
+  expect drawn_honey(tab) == honey
+  expect tab.texts(css(".calendar .blossom")).join(" ") == calendar
+  expect tab.texts(css(".orders strong")).join(", ") == orders
+}
+
+test "a diary from the first release still shows its game and its rosette" {
+  tab = open_tab("/")
+  diary = `{"entries":{"1":{"moves":[],"best":3},"gentle-1":{"moves":[0]}}}`
+  tab.store(:local, "a-year-of-honey.diary", diary)
+  tab.visit("/?season=gentle-1")
+  expect drawn_honey(tab) == "chhllclhchlhcccccc"
+  tab.click("Seasons")
+  expect tab.count(css(".picker .prize")) == 1 and tab.count(css("li:first-child .prize.gold")) == 1
+}
