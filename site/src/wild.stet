@@ -1,4 +1,6 @@
-// Makes up new seasons. The same grade and seed always give the same one.
+// Makes up new seasons. The same grade and seed always give the same one, and shared links
+// and saved games rely on that. So draw only by `stream`, `below` and `shuffle`, which Stet
+// promises to keep from one release to the next. choice.tests pins what comes out.
 import random { Rng }
 import ./comb { Comb }
 import ./game { Puzzle }
@@ -57,7 +59,8 @@ fn draft(recipe: Recipe, start: Comb, edit rng: Rng) -> Puzzle? {
       choices.retain(patch => suits(comb.batch_of(patch), recipe, orders))
     }
 
-    patch = try rng.choice(choices)
+    if choices.is_empty() { return none }
+    patch = choices[rng.below(choices.size)]
     if is_for_order { orders.push(comb.batch_of(patch)) }
     comb = comb.repacked(patch, calendar[month])
   }
