@@ -2,6 +2,8 @@
 import ./frame { Cell, Frame, Path }
 import ./honey { Batch, Honey }
 
+part proofs/comb
+
 // No cell is ever left empty.
 pub type Comb { pub readonly frame: Frozen<Frame>, pub readonly cells: List<Honey> }
   claim @cells.size == @frame.places.size
@@ -41,9 +43,15 @@ pub spec fn Comb.is_patch(self, patch: [Cell], start: Cell) -> Bool {
 pub fn Comb.patch_at(self, start: Cell) -> List<Cell> {
   require start < @cells.size
   claim @is_patch(result, start)
+  claim never panics
+  claim terminates
 
   var patch: List<Cell> = [start], searched = 0
   while searched < patch.size {
+    decreases @cells.size - searched
+
+    // No cell is listed twice, so the patch can't outgrow the comb.
+    proof pigeonhole_in_range(patch, cell => cell, 0, @cells.size)
     for other in @frame.neighbors[patch[searched]] {
       if @cells[other] == @cells[start] and not patch.has(other) { patch.push(other) }
     }
@@ -61,8 +69,21 @@ pub fn Comb.batch_of(self, patch: [Cell]) -> Batch {
 
 // Every patch, each starting from its lowest cell.
 pub fn Comb.patches(self) -> List<List<Cell>> {
+  claim every patch in result { patch.size > 0 and @is_patch(patch, patch[0]) }
+  claim every cell in 0..@cells.size {
+    any patch in result { patch.has(cell) }
+  }
+
   var patches = List<List<Cell>>(), is_found = List.filled(@cells.size, false)
   for start in 0..@cells.size {
+    invariant is_found.size == @cells.size
+    invariant every patch in patches { patch.size > 0 and @is_patch(patch, patch[0]) }
+    invariant every cell in 0..@cells.size {
+      if cell < start or is_found[cell] {
+        any patch in patches { patch.has(cell) }
+      }
+    }
+
     if is_found[start] { continue }
     patch = @patch_at(start)
     for cell in patch { is_found[cell] = true }
@@ -99,6 +120,8 @@ spec fn is_path_repacked(
 // The comb once `taken` have been emptied, the rest packed inward and the gaps filled.
 pub fn Comb.repacked(self, taken: [Cell], blossom: Honey) -> Comb {
   claim result.is_repacked(self, taken, blossom)
+  claim never panics
+  claim terminates
 
   var cells = List<Honey>()
   for at, path in @frame.paths {
@@ -147,4 +170,28 @@ pub proof fn inner_honey_stays(
   prove staying(before.cells, taken, path.from, gap) == before.cells[path.from..gap]
   prove staying(before.cells, taken, path.from, path.to)
     == before.cells[path.from..gap] + staying(before.cells, taken, gap, path.to)
+}
+
+// It doesn't matter which of a patch's cells is chosen, or how the patch was found.
+pub proof fn same_harvest(
+  comb: Comb,
+  one: [Cell],
+  start: Cell,
+  other: [Cell],
+  cell: Cell,
+  blossom: Honey,
+) {
+  require comb.is_patch(one, start) and comb.is_patch(other, cell) and one.has(cell)
+  claim comb.batch_of(one) == comb.batch_of(other)
+  claim identical(comb.repacked(one, blossom), comb.repacked(other, blossom))
+
+  same_cells(comb, one, start, other, cell)
+  one_repacking(
+    comb,
+    one,
+    other,
+    blossom,
+    comb.repacked(one, blossom),
+    comb.repacked(other, blossom),
+  )
 }

@@ -21,7 +21,11 @@ pub fn on_ring(ring: Int, corner: Int, along: Int) -> Hex {
 }
 
 // How many steps this is from the center.
-pub fn Hex.ring(self) -> Int { (@q.abs() + @r.abs() + (@q + @r).abs()) / 2 }
+pub fn Hex.ring(self) -> Int {
+  claim result == max(max(@q.abs(), @r.abs()), (@q + @r).abs())
+
+  (@q.abs() + @r.abs() + (@q + @r).abs()) / 2
+}
 
 // Whether the two cells share a wall.
 pub fn Hex.touches(self, other: Hex) -> Bool {
