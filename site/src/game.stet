@@ -2,6 +2,9 @@
 import ./comb { Comb }
 import ./frame { Cell }
 import ./honey { Batch, Honey }
+import ./position { Position, carries_on }
+
+part proofs/game
 
 // `calendar` has a blossom for each month of the season, and a month allows one harvest.
 pub data Puzzle { comb: Comb, calendar: List<Honey>, orders: List<Batch> }
@@ -14,6 +17,12 @@ pub fn are_distinct(orders: [Batch]) -> Bool {
   }
 }
 
+pub spec fn Puzzle.start(self) -> Position {
+  Position { comb: @comb, blossoms: @calendar, wanted: @orders }
+}
+
+pub spec fn Puzzle.allows(self, moves: [Cell]) -> Bool { @start().after_all(moves) is not none }
+
 pub data Harvest { cell: Cell, batch: Batch }
 
 pub type Game {
@@ -22,9 +31,49 @@ pub type Game {
   pub readonly harvests: List<Harvest>,
 }
   claim @harvests.size <= @puzzle.calendar.size
+  // The comb is the one that these harvests leave, and each of them was allowed.
+  claim identical(
+    @puzzle.start().after_all(cells_of(@harvests)),
+    some(position_of(@puzzle, @comb, @harvests)),
+  )
+  // Each harvest is what its cell yielded in its month.
+  claim every month in 0..@harvests.size { is_true_harvest(@puzzle, @harvests, month) }
+
+spec fn cells_of(harvests: [Harvest]) -> [Cell] { harvests.map(harvest => harvest.cell) }
+
+spec fn position_of(puzzle: Puzzle, comb: Comb, harvests: [Harvest]) -> Position {
+  require harvests.size <= puzzle.calendar.size
+
+  Position {
+    comb,
+    blossoms: puzzle.calendar[harvests.size..],
+    wanted: unfilled(puzzle.orders, harvests),
+  }
+}
+
+spec fn unfilled(orders: [Batch], harvests: [Harvest]) -> [Batch] {
+  orders.filter(order => not harvests.any(harvest => harvest.batch == order))
+}
+
+spec fn is_true_harvest(puzzle: Puzzle, harvests: [Harvest], month: Size) -> Bool {
+  require month < harvests.size
+
+  puzzle.start().after_all(cells_of(harvests[..month])) is some(before)
+    and before.allows(harvests[month].cell)
+    and harvests[month].batch == before.yield_at(harvests[month].cell)
+}
+
+pub spec fn Game.position(self) -> Position { position_of(@puzzle, @comb, @harvests) }
+
+// Whether this is the game that these moves make of this puzzle. By `moves_settle_game`, there's
+// only one.
+pub spec fn Game.is_played(self, puzzle: Puzzle, moves: [Cell]) -> Bool {
+  identical(@puzzle.value, puzzle) and cells_of(@harvests) == moves
+}
 
 pub fn Game.new(puzzle: Puzzle) -> Game {
   claim result.comb == puzzle.comb and result.harvests.is_empty()
+  claim result.is_played(puzzle, [])
 
   Game { puzzle: Frozen.of(puzzle), comb: puzzle.comb, harvests: [] }
 }
@@ -57,6 +106,8 @@ pub fn Game.open_orders(self) -> List<Batch> {
     result.has(order) == (@puzzle.orders.has(order) and not @is_filled(order))
   }
 
+  claim result == @position().wanted
+
   @puzzle.orders.filter(order => not @is_filled(order))
 }
 
@@ -75,6 +126,8 @@ pub fn Game.is_won(self) -> Bool {
     }
   }
 
+  claim result == (@position().wanted.size == 0)
+
   @puzzle.orders.all(order => @is_filled(order))
 }
 
@@ -87,6 +140,7 @@ pub fn Game.is_short_of_time(self) -> Bool { @open_orders().size > @months_left(
 pub fn Game.harvest(edit self, cell: Cell) -> List<Cell>? {
   spec before = old self
   claim (result is none) == (before.is_over() or cell >= before.comb.cells.size)
+  claim (result is none) == not before.position().allows(cell)
   claim if result is none { identical(self, before) }
   claim identical(@puzzle, before.puzzle)
   claim if result is some(patch) {
@@ -111,31 +165,64 @@ pub fn Game.harvest(edit self, cell: Cell) -> List<Cell>? {
   patch = @comb.patch_at(cell)
   @harvests.push(Harvest { cell, batch: @comb.batch_of(patch) })
   @comb = @comb.repacked(patch, blossom)
+  proof one_more_harvest(before, @comb, @harvests, cell)
   patch
 }
 
 // The game as a harvest would leave it.
 pub fn Game.after(self, cell: Cell) -> Game? {
+  claim (result is none) == (@is_over() or cell >= @comb.cells.size)
+  claim if result is some(next) { next.is_played(@puzzle, @moves() + [cell]) }
+
   var next = copy self
   _ = try next.harvest(cell)
   next
 }
 
-pub fn Game.moves(self) -> List<Cell> { @harvests.map(harvest => harvest.cell) }
+pub fn Game.moves(self) -> List<Cell> {
+  claim result == cells_of(@harvests)
+
+  @harvests.map(harvest => harvest.cell)
+}
 
 // Plays these moves from the start. It returns none if any of them isn't allowed.
 pub fn replay(puzzle: Puzzle, moves: [Cell]) -> Game? {
-  claim if result is some(game) { game.moves() == moves and game.puzzle == Frozen.of(puzzle) }
+  claim (result is none) == not puzzle.allows(moves)
+  claim if result is some(game) { game.is_played(puzzle, moves) }
 
   var game = Game(puzzle)
-  for cell in moves { _ = try game.harvest(cell) }
+  for at, cell in moves {
+    invariant game.is_played(puzzle, moves[..at])
+
+    proof carries_on(puzzle.start(), moves[..at], moves[at..])
+    prove moves[..at] + moves[at..] == moves
+    _ = try game.harvest(cell)
+  }
+
   game
 }
 
 // The game as it stood after its first `count` harvests.
 pub fn Game.rewound(self, count: Size) -> Game {
   require count <= @harvests.size
-  claim result.moves() == @moves()[..count] and result.puzzle == @puzzle
+  claim result.is_played(@puzzle, @moves()[..count])
+  claim result.harvests == @harvests[..count]
+  claim never panics
 
+  proof carries_on(@puzzle.start(), @moves()[..count], @moves()[count..])
+  prove @moves()[..count] + @moves()[count..] == @moves()
   replay(@puzzle, @moves()[..count]) else panic("these moves have been played once already")
+}
+
+// So Undo, a reload and the look ahead each give the very game that playing those moves does.
+pub proof fn moves_settle_game(one: Game, other: Game, puzzle: Puzzle, moves: [Cell]) {
+  require one.is_played(puzzle, moves) and other.is_played(puzzle, moves)
+  claim identical(one, other)
+
+  prove every month in 0..moves.size { one.harvests[month] == other.harvests[month] } by {
+    prove cells_of(one.harvests[..month]) == moves[..month]
+    prove cells_of(other.harvests[..month]) == moves[..month]
+    prove is_true_harvest(puzzle, one.harvests, month)
+      and is_true_harvest(puzzle, other.harvests, month)
+  }
 }

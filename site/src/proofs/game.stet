@@ -1,0 +1,36 @@
+// Lemmas for game.stet.
+part of game
+
+// A harvest that follows the rules keeps the claims on Game.
+proof fn one_more_harvest(before: Game, comb: Comb, harvests: [Harvest], cell: Cell) {
+  require before.position().allows(cell)
+  require identical(comb, before.position().after(cell).comb)
+  require harvests == before.harvests + [Harvest { cell, batch: before.position().yield_at(cell) }]
+  claim identical(
+    before.puzzle.start().after_all(cells_of(harvests)),
+    some(position_of(before.puzzle, comb, harvests)),
+  )
+  claim every month in 0..harvests.size { is_true_harvest(before.puzzle, harvests, month) }
+
+  prove cells_of(harvests) == cells_of(before.harvests) + [cell]
+
+  carries_on(before.puzzle.start(), cells_of(before.harvests), [cell])
+  prove identical(before.position().after_all([cell]), some(before.position().after(cell)))
+  one_order_fewer(before.puzzle.orders, before.harvests, harvests[before.harvests.size])
+  prove before.position().after(cell).wanted == position_of(before.puzzle, comb, harvests).wanted
+  prove every month in 0..before.harvests.size {
+    is_true_harvest(before.puzzle, harvests, month)
+  } by {
+    prove harvests[..month] == before.harvests[..month]
+    prove is_true_harvest(before.puzzle, before.harvests, month)
+  }
+
+  prove harvests[..before.harvests.size] == before.harvests
+}
+
+proof fn one_order_fewer(orders: [Batch], harvests: [Harvest], latest: Harvest) {
+  claim unfilled(orders, harvests + [latest])
+    == unfilled(orders, harvests).filter(order => order != latest.batch)
+
+  if orders.size > 0 { one_order_fewer(orders[..orders.size - 1], harvests, latest) }
+}
