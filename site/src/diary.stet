@@ -3,18 +3,35 @@ import json { Json }
 import ./almanac { chapters }
 import ./choice { ChapterIndex, Choice }
 import ./frame { Cell }
-import ./game { Game, Puzzle, replay }
+import ./game { Game, Puzzle, moves_settle_game, replay }
 
 // `best` is the fewest harvests in which the player has filled every order.
 pub data Entry { moves: List<Cell> = [], best: Size? = none }
 Entry is Json
 
-pub data Diary { entries: Map<Text, Entry> = Map() }
-Diary is Json
+// The entries are private, so that other modules change them only through `record`.
+pub type Diary { entries: Map<Text, Entry> = Map() }
+  // A result that has been earned is never lost or made worse, in any season.
+  claim every method {
+    every season: Text {
+      if old @best(season) is some(was) { @best(season) is some(now) and now <= was }
+    }
+  }
+
+pub Diary is Json
+
+pub fn Diary.new() -> Diary { Diary {} }
+
+spec fn Diary.saved_moves(self, name: Str) -> [Cell] {
+  if @entries.get(name) is some(entry) { entry.moves } else { [] }
+}
 
 // Only moves are saved, and never a comb, so what's loaded has been through the rules. Moves that
 // the rules refuse give a fresh game.
 pub fn Diary.game(self, name: Str, puzzle: Puzzle) -> Game {
+  spec moves = @saved_moves(name)
+  claim result.is_played(puzzle, if puzzle.allows(moves) { moves } else { [] })
+
   entry = @entries.get(name) else return Game(puzzle)
   replay(puzzle, entry.moves) else Game(puzzle)
 }
@@ -22,11 +39,6 @@ pub fn Diary.game(self, name: Str, puzzle: Puzzle) -> Game {
 pub fn Diary.best(self, name: Str) -> Size? { @entries.get(name)?.best }
 
 pub fn Diary.record(edit self, name: Str, game: Game) {
-  // A result that has been earned is never lost or made worse, in this season or in any other.
-  claim every other: Text {
-    if old @best(other) is some(was) { @best(other) is some(now) and now <= was }
-  }
-
   // Only a win sets a result.
   claim if game.is_won() {
     @best(name) == min(game.harvests.size, old @best(name) else game.harvests.size)
@@ -34,9 +46,25 @@ pub fn Diary.record(edit self, name: Str, game: Game) {
     @best(name) == old @best(name)
   }
 
+  // This game's moves are saved, and every other season's moves and result are left alone.
+  claim @saved_moves(name) == game.moves()
+  claim every other: Text {
+    other == name or identical(@entries.get(other), (old @entries).get(other))
+  }
+
   var best = @best(name)
   if game.is_won() { best = min(game.harvests.size, best else game.harvests.size) }
   @entries[name] = Entry { moves: game.moves(), best }
+}
+
+// A game that has been saved comes back just as it was. Nothing calls this: it's here to be proved.
+pub fn reloads_as_saved(take diary: Diary, name: Str, game: Game) -> ProofOnly<Bool> {
+  claim result
+
+  diary.record(name, game)
+  loaded = diary.game(name, game.puzzle)
+  proof moves_settle_game(loaded, game, game.puzzle, game.moves())
+  proof_only(identical(loaded, game))
 }
 
 pub table Rosette | title: Str {

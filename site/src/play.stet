@@ -10,7 +10,7 @@ import ./frame { Cell }
 import ./game { Game }
 import ./motion
 
-live saved = storage.slot("a-year-of-honey.diary", Diary {})
+live saved = storage.slot("a-year-of-honey.diary", Diary())
 pub live diary = @saved.value
 
 pub var choice = choice_in_address()
