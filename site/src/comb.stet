@@ -15,13 +15,14 @@ pub fn Comb.of(take frame: Frame, take cells: List<Honey>) -> Comb? {
 }
 
 spec fn Comb.are_touching(self, a: Cell, b: Cell) -> Bool {
-  @frame.places[a].touches(@frame.places[b])
+  @frame.places[a].is_one_step_from(@frame.places[b])
 }
 
 // Whether `patch` lists exactly the cells that are joined to `start` by honey of its kind.
 pub spec fn Comb.is_patch(self, patch: [Cell], start: Cell) -> Bool {
   patch.size > 0
     and patch[0] == start
+    and start < @cells.size
     // It's pure.
     and every cell in patch { cell < @cells.size and @cells[cell] == @cells[start] }
     // No cell is counted twice.
@@ -38,6 +39,18 @@ pub spec fn Comb.is_patch(self, patch: [Cell], start: Cell) -> Bool {
         if @are_touching(cell, other) and @cells[other] == @cells[start] { patch.has(other) }
       }
     }
+}
+
+spec fn Comb.are_joined(self, a: Cell, b: Int) -> Bool {
+  opaque
+  0 <= b < @cells.size and any patch: List<Cell> {
+    patch.size > 0 and @is_patch(patch, patch[0]) and patch.has(a) and patch.has(b)
+  }
+}
+
+// The patch that a cell is in, with nothing said about how to find it.
+pub spec fn Comb.joined_to(self, cell: Cell) -> [Cell] {
+  range_list(0, @cells.size).filter(other => @are_joined(cell, other))
 }
 
 pub fn Comb.patch_at(self, start: Cell) -> List<Cell> {
@@ -173,25 +186,19 @@ pub proof fn inner_honey_stays(
 }
 
 // It doesn't matter which of a patch's cells is chosen, or how the patch was found.
-pub proof fn same_harvest(
-  comb: Comb,
-  one: [Cell],
-  start: Cell,
-  other: [Cell],
-  cell: Cell,
-  blossom: Honey,
-) {
-  require comb.is_patch(one, start) and comb.is_patch(other, cell) and one.has(cell)
-  claim comb.batch_of(one) == comb.batch_of(other)
-  claim identical(comb.repacked(one, blossom), comb.repacked(other, blossom))
+pub proof fn same_harvest(comb: Comb, patch: [Cell], cell: Cell, blossom: Honey) {
+  require patch.size > 0 and comb.is_patch(patch, patch[0]) and patch.has(cell)
+  claim comb.cells[cell] == comb.cells[patch[0]] and comb.joined_to(cell).size == patch.size
+  claim identical(comb.repacked(comb.joined_to(cell), blossom), comb.repacked(patch, blossom))
 
-  same_cells(comb, one, start, other, cell)
+  joined = comb.joined_to(cell)
+  joined_is_patch(comb, patch, cell)
   one_repacking(
     comb,
-    one,
-    other,
+    joined,
+    patch,
     blossom,
-    comb.repacked(one, blossom),
-    comb.repacked(other, blossom),
+    comb.repacked(joined, blossom),
+    comb.repacked(patch, blossom),
   )
 }

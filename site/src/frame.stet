@@ -20,7 +20,7 @@ pub type Frame {
   }
   claim every cell in 0..@places.size {
     every other in 0..@places.size {
-      @neighbors[cell].has(other) == @places[cell].touches(@places[other])
+      @neighbors[cell].has(other) == @places[cell].is_one_step_from(@places[other])
     }
   }
 
@@ -58,7 +58,7 @@ pub fn Frame.of(routes: [Route]) -> Frame? {
 
 fn cells_touching(place: Hex, places: [Hex]) -> List<Cell> {
   claim every cell in result { cell < places.size }
-  claim every cell in 0..places.size { result.has(cell) == place.touches(places[cell]) }
+  claim every cell in 0..places.size { result.has(cell) == place.is_one_step_from(places[cell]) }
 
   var found = List<Cell>()
   for cell, other in places {

@@ -1,5 +1,5 @@
 // One try at a puzzle: the harvests so far, and the comb that they've left.
-import ./comb { Comb }
+import ./comb { Comb, same_harvest }
 import ./frame { Cell }
 import ./honey { Batch, Honey }
 import ./position { Position, carries_on }
@@ -163,6 +163,7 @@ pub fn Game.harvest(edit self, cell: Cell) -> List<Cell>? {
   if @is_won() or cell >= @comb.cells.size { return none }
   blossom = try @next_blossom()
   patch = @comb.patch_at(cell)
+  proof same_harvest(@comb, patch, cell, blossom)
   @harvests.push(Harvest { cell, batch: @comb.batch_of(patch) })
   @comb = @comb.repacked(patch, blossom)
   proof one_more_harvest(before, @comb, @harvests, cell)

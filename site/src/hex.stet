@@ -27,11 +27,14 @@ pub fn Hex.ring(self) -> Int {
   (@q.abs() + @r.abs() + (@q + @r).abs()) / 2
 }
 
+pub spec fn Hex.is_one_step_from(self, other: Hex) -> Bool {
+  (across, down) = (other.q - @q, other.r - @r)
+  across.abs() + down.abs() + (across + down).abs() == 2
+}
+
 // Whether the two cells share a wall.
 pub fn Hex.touches(self, other: Hex) -> Bool {
-  spec across = other.q - @q
-  spec down = other.r - @r
-  claim result == (across.abs() + down.abs() + (across + down).abs() == 2)
+  claim result == @is_one_step_from(other)
 
   match other.r - @r {
     -1 => other.q == @q or other.q == @q + 1

@@ -15,17 +15,18 @@ pub spec fn Position.allows(self, cell: Cell) -> Bool {
 pub spec fn Position.yield_at(self, cell: Cell) -> Batch {
   require cell < @comb.cells.size
 
-  Batch { honey: @comb.cells[cell], measures: @comb.patch_at(cell).size }
+  Batch { honey: @comb.cells[cell], measures: @comb.joined_to(cell).size }
 }
 
-// What `patch_at` and `repacked` give is settled by `Comb.is_patch` and `Comb.is_repacked`.
+// `Comb.is_repacked` settles what `repacked` gives.
 pub spec fn Position.after(self, cell: Cell) -> Position {
   require @allows(cell)
 
+  batch = @yield_at(cell)
   Position {
-    comb: @comb.repacked(@comb.patch_at(cell), @blossoms[0]),
+    comb: @comb.repacked(@comb.joined_to(cell), @blossoms[0]),
     blossoms: @blossoms[1..],
-    wanted: @wanted.filter(order => order != @yield_at(cell)),
+    wanted: @wanted.filter(order => order != batch),
   }
 }
 
@@ -36,6 +37,19 @@ pub spec fn Position.after_all(self, moves: [Cell]) -> Position? {
   if moves.size == 0 { return self }
   if not @allows(moves[0]) { return none }
   @after(moves[0]).after_all(moves[1..])
+}
+
+pub spec fn Position.is_won_by(self, moves: [Cell]) -> Bool {
+  @after_all(moves) is some(end) and end.wanted.size == 0
+}
+
+// Whether any moves at all, however they're chosen, fill every order within this many harvests.
+pub spec fn Position.can_win_within(self, harvests: Int) -> Bool {
+  any moves: List<Cell> { moves.size <= harvests and @is_won_by(moves) }
+}
+
+pub spec fn Position.can_win(self) -> Bool {
+  any moves: List<Cell> { @is_won_by(moves) }
 }
 
 // Moves can be played in two goes.

@@ -1,22 +1,62 @@
 // Lemmas for comb.stet.
 part of comb
 
-// Two patches that share a cell have all of their cells in common.
-proof fn same_cells(comb: Comb, one: [Cell], start: Cell, other: [Cell], cell: Cell) {
-  require comb.is_patch(one, start) and comb.is_patch(other, cell) and one.has(cell)
-  claim every it: Cell { one.has(it) == other.has(it) }
+proof fn joined_is_patch(comb: Comb, patch: [Cell], cell: Cell) {
+  require patch.size > 0 and comb.is_patch(patch, patch[0]) and patch.has(cell)
+  claim every it: Cell { comb.joined_to(cell).has(it) == patch.has(it) }
+  claim comb.joined_to(cell).size == patch.size
+
+  prove every other: List<Cell> {
+    if other.size > 0 and comb.is_patch(other, other[0]) and other.has(cell) {
+      every it: Cell { other.has(it) == patch.has(it) }
+    }
+  } by {
+    same_cells(comb, patch, other, cell)
+  }
+
+  prove every it in patch { comb.are_joined(cell, it) } by { is_joined(comb, patch, cell, it) }
+  prove every it: Cell { comb.are_joined(cell, it) == patch.has(it) }
+
+  prove every it: Cell { comb.joined_to(cell).has(it) == comb.are_joined(cell, it) } by {
+    is_listed(comb, cell, it)
+  }
+
+  same_size(comb.joined_to(cell), patch)
+}
+
+proof fn is_listed(comb: Comb, cell: Cell, other: Cell) {
+  claim comb.joined_to(cell).has(other) == comb.are_joined(cell, other)
+
+  if other < comb.cells.size { prove range_list(0, comb.cells.size)[other] == other }
+}
+
+proof fn same_size(one: [Cell], other: [Cell]) {
+  require one.all_distinct(it => it) and other.all_distinct(it => it)
+  require every it: Cell { one.has(it) == other.has(it) }
   claim one.size == other.size
-
-  prove every at in 0..one.size { other.has(one[at]) == other.has(start) } by {
-    all_or_none(comb, one, start, other, cell, at)
-  }
-
-  prove every at in 0..other.size { one.has(other[at]) == one.has(cell) } by {
-    all_or_none(comb, other, cell, one, start, at)
-  }
 
   pigeonhole(one, it => it, other)
   pigeonhole(other, it => it, one)
+}
+
+proof fn is_joined(comb: Comb, patch: List<Cell>, a: Cell, b: Cell) {
+  require patch.size > 0 and comb.is_patch(patch, patch[0]) and patch.has(a) and patch.has(b)
+  claim comb.are_joined(a, b)
+}
+
+// Two patches that share a cell have all of their cells in common.
+proof fn same_cells(comb: Comb, one: [Cell], other: [Cell], shared: Cell) {
+  require one.size > 0 and comb.is_patch(one, one[0]) and one.has(shared)
+  require other.size > 0 and comb.is_patch(other, other[0]) and other.has(shared)
+  claim every it: Cell { one.has(it) == other.has(it) }
+
+  prove every at in 0..one.size { other.has(one[at]) == other.has(one[0]) } by {
+    all_or_none(comb, one, one[0], other, other[0], at)
+  }
+
+  prove every at in 0..other.size { one.has(other[at]) == one.has(other[0]) } by {
+    all_or_none(comb, other, other[0], one, one[0], at)
+  }
 }
 
 // Each cell of `one` touches an earlier one, and no patch ends between two cells of one honey.
