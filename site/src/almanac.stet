@@ -8,7 +8,7 @@ import ./shapes { Shape }
 
 pub data Chapter { title: Text, note: Text, season: Season }
 
-// A constant is worked out by the build, so a season whose solution is wrong stops the build.
+// A constant is worked out by the build, so a solution that's wrong, or isn't a shortest, stops it.
 // Each group of letters in a comb is one path, from its inner end to the rim.
 pub const chapters: List<Chapter> = [
   Chapter {
@@ -145,5 +145,5 @@ fn honeys(letters: Str) -> List<Honey> { from_letters(letters) else panic("that 
 fn written(comb: Comb, calendar: Str, orders: [(Size, Honey)], solution: [Cell]) -> Season {
   batches = orders.map(((measures, honey)) => Batch { honey, measures })
   puzzle = Puzzle { comb, calendar: honeys(calendar), orders: batches }
-  Season.checked(puzzle, solution) else panic("the solution doesn't fill the orders")
+  Season.checked(puzzle, solution) else panic("that isn't a shortest solution")
 }

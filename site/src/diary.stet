@@ -4,6 +4,7 @@ import ./almanac { chapters }
 import ./choice { ChapterIndex, Choice }
 import ./frame { Cell }
 import ./game { Game, Puzzle, moves_settle_game, replay }
+import ./season { Season }
 
 // `best` is the fewest harvests in which the player has filled every order.
 pub data Entry { moves: List<Cell> = [], best: Size? = none }
@@ -74,6 +75,15 @@ pub table Rosette | title: Str {
 
 pub fn rosette_for(harvests: Size, par: Size) -> Rosette {
   if harvests <= par { :gold } else { :blue }
+}
+
+// A win earns gold just when it can't be done in fewer harvests.
+pub proof fn gold_is_fewest(season: Season, game: Game) {
+  require identical(game.puzzle.value, season.puzzle) and game.is_won()
+  claim (rosette_for(game.harvests.size, season.par()) == :gold)
+    == not season.puzzle.start().can_win_within(game.harvests.size - 1)
+
+  prove season.puzzle.start().is_won_by(game.moves())
 }
 
 pub fn Diary.chapter_rosette(self, index: ChapterIndex) -> Rosette? {

@@ -5,26 +5,45 @@ import ./solver
 
 pub type Season { pub readonly puzzle: Puzzle, pub readonly solution: List<Cell> }
   claim is_solution(@puzzle, @solution)
+  // It can't be done in fewer.
+  claim is_shortest(@puzzle, @solution)
+
+spec fn is_shortest(puzzle: Puzzle, moves: [Cell]) -> Bool {
+  not puzzle.start().can_win_within(moves.size - 1)
+}
 
 pub fn is_solution(puzzle: Puzzle, moves: [Cell]) -> Bool {
+  claim result == puzzle.start().is_won_by(moves)
+
   replay(puzzle, moves) is some(game) and game.is_won()
 }
 
-// Returns none unless playing these moves, by the game's own rules, fills every order.
+// Returns none unless playing these moves, by the game's own rules, fills every order, and no
+// fewer would.
 pub fn Season.checked(take puzzle: Puzzle, take solution: List<Cell>) -> Season? {
-  claim (result is none) == not is_solution(puzzle, solution)
+  claim (result is none) == not (is_solution(puzzle, solution) and is_shortest(puzzle, solution))
 
   if not is_solution(puzzle, solution) { return none }
+  if solver.can_finish_within(Game(puzzle), solution.size - 1) { return none }
   Season { puzzle, solution }
 }
 
 // Looks for the shortest solution, and checks it.
 pub fn Season.solved(puzzle: Puzzle) -> Season? {
-  Season.checked(puzzle, try solver.shortest_finish(Game(puzzle)))
+  claim (result is none) == not puzzle.start().can_win()
+  claim if result is some(season) { identical(season.puzzle, puzzle) }
+
+  solution = try solver.shortest_finish(Game(puzzle))
+  if not is_solution(puzzle, solution) { return none }
+  Season { puzzle, solution }
 }
 
 // The number of harvests that earns a gold rosette.
-pub fn Season.par(self) -> Size { @solution.size }
+pub fn Season.par(self) -> Size {
+  claim @puzzle.start().can_win_within(result) and not @puzzle.start().can_win_within(result - 1)
+
+  @solution.size
+}
 
 // A way to win: keep the first `kept` harvests of the game so far, and then play `moves`.
 pub data Advice { kept: Size, moves: List<Cell> }

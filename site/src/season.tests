@@ -21,3 +21,8 @@ test "a season needs moves that fill all of its orders" {
   expect Season.checked(snail_puzzle(), [1, 0, 0]) is none
   expect Season.solved(Puzzle { ..snail_puzzle(), calendar: [:lime] }) is none
 }
+
+test "a season's solution has to be a shortest one, since its length earns gold" {
+  expect is_solution(snail_puzzle(), [3, 17, 0])
+  expect Season.checked(snail_puzzle(), [3, 17, 0]) is none
+}

@@ -29,6 +29,20 @@ pub fn shortest_finish(game: Game) -> List<Cell>? {
   none
 }
 
+// Whether every order can be filled in this many further harvests, or fewer.
+pub fn can_finish_within(game: Game, months: Int) -> Bool {
+  require months <= game.months_left()
+  spec here = game.position()
+  claim result == here.can_win_within(months)
+
+  orders = game.open_orders()
+  proof stay_distinct(game.puzzle.orders, order => not game.is_filled(order))
+  proof wins_take_time(here)
+  if months < orders.size { return false }
+  proof cut_calendar(here, months)
+  finish(game.comb, game.puzzle.calendar[game.harvests.size..][..months], orders) is not none
+}
+
 fn finish(comb: Comb, blossoms: [Honey], orders: [Batch]) -> List<Cell>? {
   spec here = Position { comb, blossoms, wanted: orders }
   proved require are_distinct(orders)
