@@ -65,6 +65,13 @@ spec fn is_true_harvest(puzzle: Puzzle, harvests: [Harvest], month: Size) -> Boo
 
 pub spec fn Game.position(self) -> Position { position_of(@puzzle, @comb, @harvests) }
 
+// The position as it stood after the game's first `count` harvests.
+pub spec fn Game.position_after(self, count: Int) -> Position {
+  require 0 <= count <= @harvests.size
+
+  @puzzle.start().after_all(cells_of(@harvests)[..count]) else @position()
+}
+
 // Whether this is the game that these moves make of this puzzle. By `moves_settle_game`, there's
 // only one.
 pub spec fn Game.is_played(self, puzzle: Puzzle, moves: [Cell]) -> Bool {
@@ -208,6 +215,7 @@ pub fn Game.rewound(self, count: Size) -> Game {
   require count <= @harvests.size
   claim result.is_played(@puzzle, @moves()[..count])
   claim result.harvests == @harvests[..count]
+  claim identical(result.position(), @position_after(count))
   claim never panics
 
   proof carries_on(@puzzle.start(), @moves()[..count], @moves()[count..])

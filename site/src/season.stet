@@ -1,6 +1,7 @@
 // A puzzle that's known to have a solution. The page plays nothing else.
 import ./frame { Cell }
 import ./game { Game, Puzzle, replay }
+import ./position { carries_on }
 import ./solver
 
 pub type Season { pub readonly puzzle: Puzzle, pub readonly solution: List<Cell> }
@@ -52,9 +53,23 @@ pub data Advice { kept: Size, moves: List<Cell> }
 pub fn Season.advise(self, game: Game) -> Advice {
   claim result.kept <= game.harvests.size
   claim is_solution(@puzzle, game.moves()[..result.kept] + result.moves)
+  claim if identical(game.puzzle.value, @puzzle) {
+    game.position_after(result.kept).is_won_by(result.moves)
+      // No way from there is shorter.
+      and not game.position_after(result.kept).can_win_within(result.moves.size - 1)
+      // It takes back no harvest needlessly.
+      and every later in result.kept + 1..game.harvests.size + 1 {
+        not game.position_after(later).can_win()
+      }
+  }
 
   for kept in reverse 1..game.harvests.size + 1 {
+    invariant if identical(game.puzzle.value, @puzzle) {
+      every later in kept..game.harvests.size + 1 { not game.position_after(later).can_win() }
+    }
+
     moves = solver.shortest_finish(game.rewound(kept)) else continue
+    proof carries_on(@puzzle.start(), game.moves()[..kept], moves)
     if is_solution(@puzzle, game.moves()[..kept] + moves) { return Advice { kept, moves } }
   }
 

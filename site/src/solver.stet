@@ -45,7 +45,7 @@ pub fn can_finish_within(game: Game, months: Int) -> Bool {
 
 fn finish(comb: Comb, blossoms: [Honey], orders: [Batch]) -> List<Cell>? {
   spec here = Position { comb, blossoms, wanted: orders }
-  proved require are_distinct(orders)
+  proved require are_distinct(orders) and orders.size <= blossoms.size
   claim if result is some(moves) { here.is_won_by(moves) } else { not here.can_win() }
 
   if orders.is_empty() { return some([]) }
@@ -69,4 +69,13 @@ fn finish(comb: Comb, blossoms: [Honey], orders: [Batch]) -> List<Cell>? {
 
   proof all_dead_ends(here, patches)
   none
+}
+
+// The page warns that the months can't cover the orders only when the game is truly lost.
+pub proof fn short_of_time_is_lost(game: Game) {
+  require game.is_short_of_time()
+  claim not game.position().can_win()
+
+  stay_distinct(game.puzzle.orders, order => not game.is_filled(order))
+  wins_take_time(game.position())
 }
