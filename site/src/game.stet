@@ -97,6 +97,11 @@ pub fn Game.is_filled(self, order: Batch) -> Bool {
 // The month of the harvest that filled this order. A later one like it has no jar to go in.
 pub fn Game.month_filled(self, order: Batch) -> Size? {
   claim (result is none) == not @is_filled(order)
+  claim if result is some(month) {
+    month < @harvests.size
+      and @harvests[month].batch == order
+      and every earlier in @harvests[..month] { earlier.batch != order }
+  }
 
   @harvests.find_where(harvest => harvest.batch == order)
 }
@@ -106,7 +111,14 @@ pub fn Game.order_filled_in(self, month: Size) -> Size? {
   @puzzle.orders.find_where(order => @month_filled(order) == month)
 }
 
-pub fn Game.fills_order(self, month: Size) -> Bool { @order_filled_in(month) is not none }
+pub fn Game.fills_order(self, month: Size) -> Bool {
+  claim result
+    == (month < @harvests.size
+      and @puzzle.orders.has(@harvests[month].batch)
+      and every earlier in @harvests[..month] { earlier.batch != @harvests[month].batch })
+
+  @order_filled_in(month) is not none
+}
 
 pub fn Game.open_orders(self) -> List<Batch> {
   claim every order: Batch {
@@ -120,8 +132,17 @@ pub fn Game.open_orders(self) -> List<Batch> {
 
 // The open orders that a harvest could fill right now.
 pub fn Game.ready_orders(self) -> List<Batch> {
+  spec here = @position()
+  claim every order: Batch {
+    result.has(order)
+      == (here.wanted.has(order)
+        and any cell in 0..@comb.cells.size { here.allows(cell) and here.yield_at(cell) == order })
+  }
+
   if @months_left() == 0 { return [] }
-  batches = @comb.patches().map(patch => @comb.batch_of(patch))
+  patches = @comb.patches()
+  batches = patches.map(patch => @comb.batch_of(patch))
+  proof every_yield(here, patches, batches)
   @open_orders().filter(order => batches.has(order))
 }
 
@@ -138,7 +159,11 @@ pub fn Game.is_won(self) -> Bool {
   @puzzle.orders.all(order => @is_filled(order))
 }
 
-pub fn Game.is_over(self) -> Bool { @is_won() or @months_left() == 0 }
+pub fn Game.is_over(self) -> Bool {
+  claim result == (@position().wanted.size == 0 or @position().blossoms.size == 0)
+
+  @is_won() or @months_left() == 0
+}
 
 pub fn Game.is_short_of_time(self) -> Bool { @open_orders().size > @months_left() }
 

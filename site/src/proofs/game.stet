@@ -34,3 +34,28 @@ proof fn one_order_fewer(orders: [Batch], harvests: [Harvest], latest: Harvest) 
 
   if orders.size > 0 { one_order_fewer(orders[..orders.size - 1], harvests, latest) }
 }
+
+// What the patches yield is just what the cells do.
+proof fn every_yield(here: Position, patches: [List<Cell>], batches: [Batch]) {
+  require every patch in patches { patch.size > 0 and here.comb.is_patch(patch, patch[0]) }
+  require every cell in 0..here.comb.cells.size {
+    any patch in patches { patch.has(cell) }
+  }
+
+  require batches.size == patches.size
+  require every at, patch in patches { batches[at] == here.comb.batch_of(patch) }
+  claim every cell in 0..here.comb.cells.size { batches.has(here.yield_at(cell)) }
+  claim every batch in batches {
+    any cell in 0..here.comb.cells.size { here.yield_at(cell) == batch }
+  }
+
+  prove every at, patch in patches {
+    every cell in patch {
+      cell < here.comb.cells.size and here.yield_at(cell) == batches[at]
+    }
+  } by {
+    same_harvest(here.comb, patch, cell, :clover)
+  }
+
+  prove every at, batch in batches { here.yield_at(patches[at][0]) == batch }
+}
