@@ -1,0 +1,162 @@
+// These play as someone would who had only the picture to go by. They find a patch by which drops
+// touch on the screen, and move honey along the arrows as they're drawn. They use none of the
+// rules' code, and nothing about how cells are numbered.
+import math { tau }
+import test_tabs { BrowserTab, css, open_tab }
+import ./almanac { chapters }
+import ./helpers { cell, drawn_honey, harvest }
+import ./shapes { Shape }
+
+with test_tabs
+
+// One chapter for each pattern of paths.
+const one_of_each_shape: List<Size> = [0, 2, 3, 4, 6, 7, 11]
+
+// From one cell's center to the next.
+const spacing = 52.0
+
+data Spot { x: F64, y: F64 }
+
+fn Spot.distance(self, other: Spot) -> F64 { (other.x - @x).hypot(other.y - @y) }
+
+// The numbers in a transform such as "translate(-65.0 112.5) rotate(-60)".
+fn transform(tab: BrowserTab, target: Str) -> List<F64> {
+  text = tab.attribute(target, "transform") else panic("it has no place")
+  text.replace("(", " ").replace(")", " ").words().list().filter_map(word => word.to_float())
+}
+
+fn spot_of(tab: BrowserTab, target: Str) -> Spot {
+  numbers = transform(tab, target)
+  Spot { x: numbers[0], y: numbers[1] }
+}
+
+// `from` is none for an arrow that comes in from outside the comb.
+data Arrow { selector: Text, from: Size?, to: Size }
+
+data Drawing { spots: List<Spot>, arrows: List<Arrow> }
+
+fn read_drawing(tab: BrowserTab) -> Drawing {
+  spots = List.filled_by(tab.count(css(".target")), number => spot_of(tab, cell(number)))
+  var arrows = List<Arrow>()
+  for number in 1..=tab.count(css(".board .path")) {
+    path = ".board .path:nth-last-child({number})"
+    for step in 1..=tab.count(css("{path} .arrow")) {
+      selector = "{path} .arrow:nth-child({step})"
+
+      // Until it's rotated, this shape's tip is at (10, 0), so it points to the right.
+      expect tab.attribute(css(selector), "d")
+        == "M -12 -1.3 H 1.5 V -4.6 L 10 0 L 1.5 4.6 V 1.3 H -12 Z"
+      [x, y, degrees] =
+        transform(tab, css(selector)) else panic("an arrow has a place and an angle")
+      angle = degrees * tau / 360.0
+      (across, down) = (angle.cos() * spacing / 2.0, angle.sin() * spacing / 2.0)
+      (tail, tip) = (Spot { x: x - across, y: y - down }, Spot { x: x + across, y: y + down })
+      from = spots.find_where(spot => spot.distance(tail) < 1.0)
+      to = spots.find_where(spot => spot.distance(tip) < 1.0)
+        else panic("an arrow points at no cell")
+      if from is none {
+        expect spot_of(tab, css("{path} .gate")).distance(tail) < spacing / 4.0
+      }
+
+      arrows.push(Arrow { selector, from, to })
+    }
+  }
+
+  // One arrow leads into each cell, and no more than one leads out.
+  for number in 0..spots.size {
+    expect arrows.count(arrow => arrow.to == number) == 1
+    expect arrows.count(arrow => arrow.from == number) <= 1
+  }
+
+  Drawing { spots, arrows }
+}
+
+fn Drawing.patch(self, honey: Str, start: Size) -> List<Size> {
+  var patch: List<Size> = [start], searched = 0
+  while searched < patch.size {
+    for other, spot in @spots {
+      is_near = spot.distance(@spots[patch[searched]]) < spacing + 1.0
+      if is_near and honey[other] == honey[start] and not patch.has(other) { patch.push(other) }
+    }
+
+    searched += 1
+  }
+
+  patch
+}
+
+// The honey after a harvest, and which of the arrows it crossed.
+data Outcome { honey: Text, crossed: List<Bool> }
+
+// Moves one drop at a time along an arrow that points at a gap, until there are no gaps.
+fn Drawing.harvested(self, honey: Str, patch: [Size], blossom: u8) -> Outcome {
+  var drops = List.filled_by(honey.size, at => if patch.has(at) { u8(' ') } else { honey[at] })
+  var crossed = List.filled(@arrows.size, false)
+  while drops.has(' ') {
+    at = @arrows.find_where(
+      arrow => drops[arrow.to] == ' ' and not (arrow.from is some(from) and drops[from] == ' ')
+    ) else panic("no honey can reach a gap")
+    arrow = @arrows[at]
+    drops[arrow.to] = if arrow.from is some(from) { drops[from] } else { blossom }
+    if arrow.from is some(from) { drops[from] = ' ' }
+    crossed[at] = true
+  }
+
+  Outcome { honey: drops.utf8_lossy(), crossed }
+}
+
+fn marked_blossom(tab: BrowserTab) -> u8 {
+  tab.texts(css(".calendar [aria-current] .blossom"))[0].lower_ascii()[0]
+}
+
+test "these chapters have every shape" {
+  for shape in Shape.all {
+    expect one_of_each_shape.any(
+      index => chapters[index].season.puzzle.comb.frame.value == shape.frame()
+    )
+  }
+}
+
+test "for each patch of each shape, the bright arrows lead to the comb that the look ahead shows" {
+  set_time_limit(2m)
+  tab = open_tab("/?season={one_of_each_shape[each(0..one_of_each_shape.size)] + 1}")
+  (drawing, honey) = (read_drawing(tab), drawn_honey(tab))
+  var sizes = List<Text>()
+  for start in 0..honey.size {
+    patch = drawing.patch(honey, start)
+    if patch.min() != start { continue }
+    if patch.size > 1 { sizes.push("{patch.size}") }
+    outcome = drawing.harvested(honey, patch, marked_blossom(tab))
+    tab.hover(cell(patch[patch.size - 1]))
+    expect drawn_honey(tab, picture: ".forecast") == outcome.honey
+    expect drawing.arrows.map(arrow => tab.count(css("{arrow.selector}.idle")) == 0)
+      == outcome.crossed
+  }
+
+  expect tab.texts(css(".board .size")) == sizes
+}
+
+test "on each shape, harvests follow the arrows and the calendar, and a reload and Undo retrace them" {
+  set_time_limit(3m)
+  index = one_of_each_shape[each(0..one_of_each_shape.size)]
+  tab = open_tab("/?season={index + 1}")
+  tab.set_reduced_motion(true)
+  drawing = read_drawing(tab)
+  var history: List<Text> = [drawn_honey(tab)]
+  for month, move in chapters[index].season.solution {
+    patch = drawing.patch(history[month], move)
+    history.push(drawing.harvested(history[month], patch, marked_blossom(tab)).honey)
+    harvest(tab, [Int(move)])
+    expect drawn_honey(tab) == history[month + 1]
+    expect tab.texts(css(".calendar small"))[month].first_bytes("Took {patch.size} c".size)
+      == "Took {patch.size} {Char(history[month][move])}"
+  }
+
+  tab.reload()
+  for honey in reverse history[1..] {
+    expect drawn_honey(tab) == honey
+    tab.click("Undo")
+  }
+
+  expect drawn_honey(tab) == history[0]
+}
