@@ -1,4 +1,5 @@
 import test_tabs { BrowserTab, css, open_tab, role, wait }
+import ./choice { Choice }
 import ./helpers { cell, drawn_honey, harvest, status }
 
 with test_tabs
@@ -113,4 +114,25 @@ test "a diary from the first release still shows its game and its rosette" {
   expect drawn_honey(tab) == "chhllclhchlhcccccc"
   tab.click("Seasons")
   expect tab.count(css(".picker .prize")) == 1 and tab.count(css("li:first-child .prize.gold")) == 1
+}
+
+test "a daily or wild game is kept under its own address, and a win outlasts Start over" {
+  tab = open_tab("/?season=2027-03-01")
+  tab.set_reduced_motion(true)
+  today = Choice.named("2027-03-01") else panic("that's a date")
+  tab.click("Seasons")
+  tab.click("Play today’s")
+  harvest(tab, today.season().solution.map(move => Int(move)))
+  tab.click("Start over")
+  tab.visit("/?season=gentle-1")
+  harvest(tab, [0])
+  for other in ["gentle-2", "tricky-1", "1", "2027-03-02"] {
+    tab.visit("/?season={other}")
+    expect tab.is_disabled("Undo")
+  }
+
+  tab.visit("/?season=gentle-1")
+  expect drawn_honey(tab) == "chhllclhchlhcccccc"
+  tab.click("Seasons")
+  expect tab.is_visible("Solved today. Play it again") and tab.count(css(".picker .prize")) == 0
 }
