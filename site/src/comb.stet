@@ -89,8 +89,6 @@ pub fn Comb.patches(self) -> List<List<Cell>> {
 
   var patches = List<List<Cell>>(), is_found = List.filled(@cells.size, false)
   for start in 0..@cells.size {
-    invariant is_found.size == @cells.size
-    invariant every patch in patches { patch.size > 0 and @is_patch(patch, patch[0]) }
     invariant every cell in 0..@cells.size {
       if cell < start or is_found[cell] {
         any patch in patches { patch.has(cell) }

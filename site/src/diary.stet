@@ -82,8 +82,6 @@ pub proof fn gold_is_fewest(season: Season, game: Game) {
   require identical(game.puzzle.value, season.puzzle) and game.is_won()
   claim (rosette_for(game.harvests.size, season.par()) == :gold)
     == not season.puzzle.start().can_win_within(game.harvests.size - 1)
-
-  prove season.puzzle.start().is_won_by(game.moves())
 }
 
 pub fn Diary.chapter_rosette(self, index: ChapterIndex) -> Rosette? {

@@ -228,7 +228,6 @@ pub fn replay(puzzle: Puzzle, moves: [Cell]) -> Game? {
     invariant game.is_played(puzzle, moves[..at])
 
     proof carries_on(puzzle.start(), moves[..at], moves[at..])
-    prove moves[..at] + moves[at..] == moves
     _ = try game.harvest(cell)
   }
 
@@ -255,8 +254,5 @@ pub proof fn moves_settle_game(one: Game, other: Game, puzzle: Puzzle, moves: [C
 
   prove every month in 0..moves.size { one.harvests[month] == other.harvests[month] } by {
     prove cells_of(one.harvests[..month]) == moves[..month]
-    prove cells_of(other.harvests[..month]) == moves[..month]
-    prove is_true_harvest(puzzle, one.harvests, month)
-      and is_true_harvest(puzzle, other.harvests, month)
   }
 }

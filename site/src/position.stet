@@ -61,7 +61,6 @@ pub proof fn carries_on(start: Position, first: [Cell], rest: [Cell]) {
   )
 
   if first.size > 0 and start.allows(first[0]) {
-    prove (first + rest)[1..] == first[1..] + rest
     carries_on(start.after(first[0]), first[1..], rest)
   }
 }

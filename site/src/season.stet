@@ -64,6 +64,7 @@ pub fn Season.advise(self, game: Game) -> Advice {
   }
 
   for kept in reverse 1..game.harvests.size + 1 {
+    // Every later month that has been tried was already lost.
     invariant if identical(game.puzzle.value, @puzzle) {
       every later in kept..game.harvests.size + 1 { not game.position_after(later).can_win() }
     }

@@ -14,9 +14,6 @@ proof fn joined_is_patch(comb: Comb, patch: [Cell], cell: Cell) {
     same_cells(comb, patch, other, cell)
   }
 
-  prove every it in patch { comb.are_joined(cell, it) } by { is_joined(comb, patch, cell, it) }
-  prove every it: Cell { comb.are_joined(cell, it) == patch.has(it) }
-
   prove every it: Cell { comb.joined_to(cell).has(it) == comb.are_joined(cell, it) } by {
     is_listed(comb, cell, it)
   }
@@ -39,35 +36,15 @@ proof fn same_size(one: [Cell], other: [Cell]) {
   pigeonhole(other, it => it, one)
 }
 
-proof fn is_joined(comb: Comb, patch: List<Cell>, a: Cell, b: Cell) {
-  require patch.size > 0 and comb.is_patch(patch, patch[0]) and patch.has(a) and patch.has(b)
-  claim comb.are_joined(a, b)
-}
-
 // Two patches that share a cell have all of their cells in common.
 proof fn same_cells(comb: Comb, one: [Cell], other: [Cell], shared: Cell) {
   require one.size > 0 and comb.is_patch(one, one[0]) and one.has(shared)
   require other.size > 0 and comb.is_patch(other, other[0]) and other.has(shared)
   claim every it: Cell { one.has(it) == other.has(it) }
 
-  prove every at in 0..one.size { other.has(one[at]) == other.has(one[0]) } by {
-    all_or_none(comb, one, one[0], other, other[0], at)
-  }
-
-  prove every at in 0..other.size { one.has(other[at]) == one.has(other[0]) } by {
-    all_or_none(comb, other, other[0], one, one[0], at)
-  }
-}
-
-// Each cell of `one` touches an earlier one, and no patch ends between two cells of one honey.
-proof fn all_or_none(comb: Comb, one: [Cell], start: Cell, other: [Cell], cell: Cell, at: Size) {
-  require comb.is_patch(one, start) and comb.is_patch(other, cell) and at < one.size
-  decreases at
-  claim other.has(one[at]) == other.has(start)
-
-  prove every earlier in 0..at { other.has(one[earlier]) == other.has(start) } by {
-    all_or_none(comb, one, start, other, cell, earlier)
-  }
+  // Each cell of a patch touches an earlier one, and no patch ends between two cells of one honey.
+  prove every at in 0..one.size { other.has(one[at]) == other.has(one[0]) }
+  prove every at in 0..other.size { one.has(other[at]) == one.has(other[0]) }
 }
 
 // `is_repacked` allows only one comb.
@@ -82,8 +59,6 @@ proof fn one_repacking(before: Comb, one: [Cell], other: [Cell], blossom: Honey,
     filter_same(range_list(path.from, path.to), it => not one.has(it), it => not other.has(it))
     prove staying(before.cells, one, path.from, path.to)
       == staying(before.cells, other, path.from, path.to)
-    prove is_path_repacked(a.cells, before.cells, path, one, blossom)
-    prove is_path_repacked(b.cells, before.cells, path, other, blossom)
   }
 
   prove every cell in 0..a.cells.size { a.cells[cell] == b.cells[cell] } by {

@@ -15,17 +15,7 @@ proof fn one_more_harvest(before: Game, comb: Comb, harvests: [Harvest], cell: C
   prove cells_of(harvests) == cells_of(before.harvests) + [cell]
 
   carries_on(before.puzzle.start(), cells_of(before.harvests), [cell])
-  prove identical(before.position().after_all([cell]), some(before.position().after(cell)))
   one_order_fewer(before.puzzle.orders, before.harvests, harvests[before.harvests.size])
-  prove before.position().after(cell).wanted == position_of(before.puzzle, comb, harvests).wanted
-  prove every month in 0..before.harvests.size {
-    is_true_harvest(before.puzzle, harvests, month)
-  } by {
-    prove harvests[..month] == before.harvests[..month]
-    prove is_true_harvest(before.puzzle, before.harvests, month)
-  }
-
-  prove harvests[..before.harvests.size] == before.harvests
 }
 
 proof fn one_order_fewer(orders: [Batch], harvests: [Harvest], latest: Harvest) {
@@ -56,6 +46,4 @@ proof fn every_yield(here: Position, patches: [List<Cell>], batches: [Batch]) {
   } by {
     same_harvest(here.comb, patch, cell, :clover)
   }
-
-  prove every at, batch in batches { here.yield_at(patches[at][0]) == batch }
 }

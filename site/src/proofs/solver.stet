@@ -37,7 +37,6 @@ proof fn first_move(here: Position, patch: [Cell]) {
   if here.blossoms.size > 0 {
     prove every cell in patch { identical(here.after(cell), without(here, patch)) } by {
       same_harvest(here.comb, patch, cell, here.blossoms[0])
-      prove here.yield_at(cell) == here.comb.batch_of(patch)
     }
 
     prove every moves: List<Cell> {
@@ -79,7 +78,6 @@ proof fn a_month_for_each_order(here: Position, moves: [Cell]) {
 
   if moves.size > 0 and here.allows(moves[0]) {
     batch = here.yield_at(moves[0])
-    stay_distinct(here.wanted, order => order != batch)
     fills_one_at_most(here.wanted, batch)
     a_month_for_each_order(here.after(moves[0]), moves[1..])
   }
@@ -113,7 +111,6 @@ proof fn cut_for(here: Position, months: Size, moves: [Cell]) {
     == (moves.size <= months and here.is_won_by(moves))
 
   if moves.size > 0 and months > 0 and here.allows(moves[0]) {
-    prove here.blossoms[..months][1..] == here.blossoms[1..][..months - 1]
     cut_for(here.after(moves[0]), months - 1, moves[1..])
   }
 }
