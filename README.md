@@ -32,20 +32,31 @@ These are proved, for every comb and every call that returns:
 | Every gap is filled with that month's blossom from the calendar. | `Game.harvest` |
 | A harvest is refused just when the game is over or there's no such cell, and then nothing changes. | `Game.harvest` |
 | A game is won just when each order has had a harvest of exactly its honey and amount. | `Game.is_won` |
-| Saving a game never loses or worsens a best result, and only a win sets one. | `Diary.record` |
+| A game's comb, its yields and its open orders are those that its harvests leave, so its puzzle and its moves settle it. | the claims on `Game`, `moves_settle_game` |
+| Going back gives the game as it was, and looking ahead gives the game that the harvest would. | `Game.rewound`, `Game.after` |
+| An order counts as ready just when some harvest would fill it now. The first harvest that fits an order is the one that fills it. | `Game.ready_orders`, `Game.month_filled`, `Game.fills_order` |
+| A game that's put in the diary comes back just as it was. Saved moves give a fresh game only if the rules refuse them. | `reloads_as_saved`, `Diary.game` |
+| Saving never loses or worsens a best result, and only a win sets one. Every other season's moves and result are left alone. | the claim on `Diary`, `Diary.record` |
+| From any game, the search finds a way to win if there is one, and no way is shorter. | `shortest_finish` |
+| Every season has a solution, and a win earns gold just when it can't be done in fewer harvests. | the claims on `Season`, `gold_is_fewest` |
+| A hinted harvest begins a shortest way to win. A hint says "The orders can't all be filled from here" just when that's so, and goes back no further than it must. | `hint_for`, `Season.advise` |
+| The months are said to be too few for the orders only when the game is lost. | `short_of_time_is_lost` |
 
-These are checked every time, and it's proved that the check can't be skipped:
+"A way to win" means any moves at all, played by the rules in position.stet. That short file is the one to read against the brief, with `Comb.is_patch` and `Comb.is_repacked`.
 
-- Every season has a solution. A `Season` can only be made from moves that win when they're replayed by the rules above. The twelve chosen seasons are checked by the build, and the others as they're made.
-- A hint comes from a sequence of moves that has been replayed to a win.
-- Every cell is on one path, and each step along a path goes to a touching cell that's no further from the center.
+Two things rest on a check, and it's proved that the check can't be skipped:
 
-These are only tested:
+- The twelve chosen seasons' solutions are written by hand. The build replays each, searches for a shorter one, and stops if either goes wrong.
+- Whenever a frame is made, it's checked that every cell is on one path, and that each step along a path goes to a touching cell that's no further from the center.
 
-- The search misses nothing, so gold really is the fewest harvests, and "The orders can't all be filled from here" is true. It's compared with trying every move on small combs.
-- Making a wild comb comes to an end, and gives the same comb for the same address.
-- The page shows what the rules say: the comb, its arrows and numbers, the calendar, the jars, the look ahead and the animation.
-- The mouse, touch and keys, Undo, saving, two tabs at once, and the layout on five sizes of screen.
+The proofs stop at the rules' functions. They say nothing of how long a search takes. These are only tested:
+
+- The page hands those functions the right season, game and name, and the diary survives the browser's storage. A diary that's edited by hand is believed about its best results.
+- Each of the seven shapes fills its hexagon, with one cell in each place.
+- Making a wild comb comes to an end.
+- An address keeps its puzzle from one version to the next. choice.tests pins the twelve seasons and about 200 wild and daily combs, and two of those are read back from the page. A change that altered only others would get through.
+- The page shows what the rules say: the comb, its numbers, the calendar, the jars, the look ahead and the animation. On all seven shapes, a test moves the honey by the drawn arrows alone, and has to get the comb that the page shows next.
+- The mouse, touch and keys, the Undo button, two tabs at once, and the layout on five sizes of screen.
 
 Nothing tests what the chimes sound like, and the page hasn't been tried with a screen reader.
 
@@ -55,9 +66,10 @@ It's all in site/src.
 
 | Part | Files |
 |-|-|
-| The rules | hex, frame, shapes, honey, comb, game |
-| Seasons | season, solver, almanac, wild, choice, diary |
-| Positions and wording | geometry, flow, words |
+| The rules | hex, frame, shapes, honey, comb, game, position |
+| Seasons | season, solver, advice, almanac, wild, choice, diary |
+| Lemmas | proofs/comb, proofs/game, proofs/solver |
+| Drawing and wording | geometry, flow, words |
 | The page's state | play, hints, motion, sound |
 | Views | app, board, picture, forecast, calendar, orders, controls, ending, picker, help, commands, meadow, art |
 
