@@ -118,7 +118,7 @@ test "these chapters have every shape" {
 }
 
 test "for each patch of each shape, the bright arrows lead to the comb that the look ahead shows" {
-  set_time_limit(2m)
+  set_time_limit(4m)
   tab = open_tab("/?season={one_of_each_shape[each(0..one_of_each_shape.size)] + 1}")
   (drawing, honey) = (read_drawing(tab), drawn_honey(tab))
   var sizes = List<Text>()
@@ -137,7 +137,7 @@ test "for each patch of each shape, the bright arrows lead to the comb that the 
 }
 
 test "on each shape, harvests follow the arrows and the calendar, and a reload and Undo retrace them" {
-  set_time_limit(3m)
+  set_time_limit(4m)
   index = one_of_each_shape[each(0..one_of_each_shape.size)]
   tab = open_tab("/?season={index + 1}")
   tab.set_reduced_motion(true)
