@@ -84,6 +84,14 @@ test "the game can be played with storage that's full or garbled" {
   expect status(tab)[1] == "Every order is filled."
 }
 
+// A test can't kill its browser, so this looks at where the diary is.
+test "a win is saved in the one area of storage that outlasts a crash" {
+  tab = open_tab("/")
+  harvest(tab, [9, 17, 0])
+  expect tab.stored(:unsent, "a-year-of-honey.diary")
+    == `{"entries":{"1":{"moves":[9,17,0],"best":3}}}`
+}
+
 // choice.tests pins the same combs, but only a page test runs the JavaScript that players get.
 test "an old link still opens the comb that it did" {
   (address, honey, calendar, orders) = each(
