@@ -77,7 +77,7 @@ test "two tabs take turns in one game" {
 
 test "the game can be played with storage that's full or garbled" {
   tab = open_tab("/")
-  tab.store(:local, "a-year-of-honey.diary", "\{oops")
+  tab.store(each(:local, :unsent), "a-year-of-honey.diary", "\{oops")
   tab.reload()
   tab.set_storage_full(true)
   harvest(tab, [9, 17, 0])
@@ -122,6 +122,18 @@ test "a diary from the first release still shows its game and its rosette" {
   expect drawn_honey(tab) == "chhllclhchlhcccccc"
   tab.click("Seasons")
   expect tab.count(css(".picker .prize")) == 1 and tab.count(css("li:first-child .prize.gold")) == 1
+}
+
+test "a diary from an earlier release is carried on, and never comes back over newer play" {
+  tab = open_tab("/")
+  diary = `{"entries":{"2":{"moves":[5],"best":4},"1":{"moves":[9]}}}`
+  tab.store(:local, "a-year-of-honey.diary", diary)
+  tab.visit("/?season=1")
+  tab.click("Start over")
+  tab.reload()
+  expect tab.is_disabled("Undo")
+  expect tab.stored(:unsent, "a-year-of-honey.diary")
+    == `{"entries":{"2":{"moves":[5],"best":4},"1":{"moves":[]}}}`
 }
 
 test "a daily or wild game is kept under its own address, and a win outlasts Start over" {

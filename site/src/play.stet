@@ -10,7 +10,12 @@ import ./frame { Cell }
 import ./game { Game }
 import ./motion
 
-live saved = storage.slot("a-year-of-honey.diary", Diary())
+const diary_key = "a-year-of-honey.diary"
+
+// Only `:unsent` outlasts a browser's crash. Earlier releases saved in `:local`, and that diary
+// stands in until the first save here.
+live earlier = storage.slot(diary_key, Diary())
+live saved = storage.slot(diary_key, @earlier.value, area: :unsent)
 pub live diary = @saved.value
 
 pub var choice = choice_in_address()
