@@ -19,6 +19,13 @@ test "a win with a month wasted is blue, and trying again can make it gold" {
   expect tab.copied() is some(link) and link.starts_with("http") and link.ends_with("/?season=1")
 }
 
+test "a double click on Next season opens it, and harvests nothing there" {
+  tab = open_tab("/")
+  harvest(tab, [9, 17, 0])
+  tab.double_click("Next season")
+  expect status(tab)[1] == "3 orders to fill in 5 months."
+}
+
 test "a lost season names what's still wanted, and can be tried again" {
   tab = open_tab("/")
   harvest(tab, [9, 10, 10, 10])
