@@ -1,0 +1,77 @@
+// A dialog or a card lies over the comb, and goes at the first click. Whatever that uncovers must
+// not take the second half of a double click.
+import json
+import test_tabs { BrowserTab, css, open_tab }
+import ./almanac { chapters }
+import ./diary { Diary }
+import ./game { replay }
+
+with test_tabs
+
+const diary_key = "a-year-of-honey.diary"
+
+// How far every chapter has been played, which settles what a second click would land on.
+type Progress = begun | won
+
+fn diary_with(progress: Progress) -> Diary {
+  var diary = Diary()
+  for index, chapter in chapters {
+    solution = chapter.season.solution
+    moves = if progress == :won { solution[..] } else { solution[..1] }
+    game = replay(chapter.season.puzzle, moves) else panic("a move was refused")
+    diary.record("{index + 1}", game)
+  }
+
+  diary
+}
+
+// The season that's open, without a wild comb's random number, and all that's saved.
+fn outcome(tab: BrowserTab) -> (Text, Text?) {
+  (tab.address().cut('-').0, tab.stored(:unsent, diary_key))
+}
+
+// Tries each of these controls on the screen that `show` brings up.
+fn expect_same_as_one_click(tab: BrowserTab, controls: [Text], show: fn()) {
+  for control in controls {
+    show()
+    tab.click(control)
+    once = outcome(tab)
+    show()
+    tab.double_click(control)
+    expect outcome(tab) == once
+  }
+}
+
+fn open_first_season(tab: BrowserTab, diary: Diary) {
+  tab.store(:unsent, diary_key, json.encode(diary))
+  tab.visit("/?season=1")
+}
+
+test "in the list of seasons, a double click does just what one click does" {
+  set_time_limit(4m)
+  diary = diary_with(each(Progress.begun, Progress.won))
+  tab = open_tab("/")
+  links = List.filled_by(chapters.size, at => "{at + 1}. {chapters[at].title}")
+  controls = links.map(link => css(".picker a", showing: link))
+    + ["Play today’s", "Gentle", "Tricky", "Fiendish", "Close"]
+  expect_same_as_one_click(tab, controls, () => {
+    open_first_season(tab, diary)
+    tab.click("Seasons")
+    expect tab.count(css(".picker :is(a, button)")) == controls.size
+  })
+}
+
+test "on a season's last card, a double click does just what one click does" {
+  set_time_limit(2m)
+  (moves, controls) = each<(List<Size>, List<Text>)>(
+    ([9, 17, 7, 0], ["Next season", "Try for gold", "Copy a link for a friend"]),
+    ([9, 10, 10, 10], ["Try again"]),
+  )
+  var diary = diary_with(:begun)
+  diary.record("1", replay(chapters[0].season.puzzle, moves) else panic("a move was refused"))
+  tab = open_tab("/")
+  expect_same_as_one_click(tab, controls, () => {
+    open_first_season(tab, diary)
+    expect tab.count(css(".ending :is(a, button)")) == controls.size
+  })
+}
