@@ -63,7 +63,7 @@ view Target(cell: Cell) {
     aria-disabled={play.game.is_over()}
     on.pointermove={if not event.touch { play.aim_at(cell) }}
     on.pointerdown={begin_press(cell, is_finger: event.touch)}
-    on.click={finish_press(cell)}
+    on.click={finish_press(cell, event.click_count)}
     on.focus={
       @cursor = cell
       play.aim_at(cell)
@@ -83,7 +83,10 @@ fn begin_press(cell: Cell, is_finger: Bool) {
   }
 }
 
-fn finish_press(cell: Cell) {
+// A mouse's second click never harvests. The first has either done that already, or was on a link
+// that lay over the comb. A finger's two taps may be as quick as it likes.
+fn finish_press(cell: Cell, click_count: Int) {
+  if @press == :harvests and click_count >= 2 { @press = :aims }
   if @press != :aims { play.harvest(cell) }
   play.aim_at(if @press == :harvests_by_finger { none } else { cell })
   @press = :harvests

@@ -11,7 +11,7 @@ pub var flow: Flow? = none
 var seconds = 0.0
 var jar: Point? = none
 
-// While this is true the comb takes no harvest, so a double click is one move.
+// While this is true the comb takes no harvest.
 pub live is_busy = show.running
 
 // `order` is the number of the order that the harvest fills, if there is one.
