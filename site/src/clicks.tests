@@ -75,3 +75,20 @@ test "on a season's last card, a double click does just what one click does" {
     expect tab.count(css(".ending :is(a, button)")) == controls.size
   })
 }
+
+test "a double click on a season that's won doesn't go on to the next by its card's link" {
+  season = chapters[8].season
+  var diary = Diary()
+  diary.record("9", replay(season.puzzle, season.solution) else panic("a move was refused"))
+  tab = open_tab("/")
+  open_first_season(tab, diary)
+  tab.visit("/?season=9")
+  onward = tab.bounding_box("Next season")
+  tab.visit("/?season=1")
+  tab.click("Seasons")
+  link = css(".picker a", showing: "9. The Village Fair")
+  box = tab.bounding_box(link)
+  tab.point_at(link, onward.x + onward.width / 4.0 - box.x, onward.y + onward.height / 2.0 - box.y)
+  tab.double_click(link)
+  expect tab.address() == "/?season=9"
+}
