@@ -40,7 +40,14 @@ view Won(on.browse) {
 
 view Onward(on.browse) {
   if play.choice is :chapter(index) and play.diary.next_chapter(index) is some(next) {
-    <a class="button primary" href={play.link_to(next)}>"Next season"</a>
+    // A second click is the rest of a double click on the link that opened this season.
+    <a
+      class="button primary"
+      href={play.link_to(next)}
+      on.click={if event.click_count >= 2 { event.prevent_default() }}
+    >
+      "Next season"
+    </a>
   } else if play.choice is :wild(grade, _) {
     <button class="primary" on.click={picker.open_wild_comb(grade)}>"Another wild comb"</button>
   } else {
