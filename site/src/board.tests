@@ -62,6 +62,16 @@ test "the arrow keys hop over the queen, and Enter harvests once even if it's he
   expect tab.is_focused("4 heather, row 3, cell 2")
 }
 
+test "Enter doesn't take one patch while the look ahead shows another" {
+  tab = open_tab("/")
+  harvest(tab, [3])
+  tab.hover(cell(9))
+  expect forecast_words(tab)[0] == "If you take 4 lime"
+  tab.press("enter")
+  expect status(tab)[1] == "2 orders to fill in 3 months."
+  expect forecast_words(tab)[0] == "If you take 6 clover"
+}
+
 test "a double click is one harvest, with or without the animation" {
   tab = open_tab("/")
   tab.set_reduced_motion(each(false, true))
