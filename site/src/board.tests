@@ -72,6 +72,46 @@ test "Enter doesn't take one patch while the look ahead shows another" {
   expect forecast_words(tab)[0] == "If you take 6 clover"
 }
 
+type Gesture = point_at_lime | point_away | click_heather | arrow_key | undo_key
+
+fn make(tab: BrowserTab, gesture: Gesture) {
+  match gesture {
+    :point_at_lime => tab.hover(cell(9))
+    :point_away => tab.hover(css("h1"))
+    :click_heather => harvest(tab, [3])
+    :arrow_key => tab.press("right")
+    :undo_key => tab.press("u")
+  }
+}
+
+// Says whether the key harvested.
+fn takes_what_was_shown(tab: BrowserTab, key: Str) -> Bool {
+  (shown, before) = (drawn_honey(tab, picture: ".forecast"), status(tab))
+  tab.press(key)
+  wait(3s)
+  if status(tab) == before { return false }
+  expect drawn_honey(tab) == shown
+  true
+}
+
+test "after any mix of mouse and keys, a key harvests what the look ahead showed, by its second press" {
+  set_time_limit(4m)
+  key = each("enter", "space")
+  tab = open_tab("/")
+  tab.set_frame_rate(4)
+  for first in Gesture.all {
+    for second in Gesture.all {
+      tab.press("r")
+      tab.hover(css("h1"))
+      tab.focus("Hint")
+      tab.focus(cell(7))
+      make(tab, first)
+      make(tab, second)
+      expect takes_what_was_shown(tab, key) or takes_what_was_shown(tab, key)
+    }
+  }
+}
+
 test "a double click is one harvest, with or without the animation" {
   tab = open_tab("/")
   tab.set_reduced_motion(each(false, true))
