@@ -99,11 +99,17 @@ fn press_key(cell: Cell, event: KeyEvent) {
     "ArrowRight" => move_focus(cell, :right)
     "ArrowUp" => move_focus(cell, :up)
     "ArrowDown" => move_focus(cell, :down)
-    "Enter" | " " => if not event.repeat { play.harvest(cell) }
+    "Enter" | " " => if not event.repeat { harvest_if_shown(cell) }
     else => return
   }
 
   event.prevent_default()
+}
+
+// The mouse may have taken the look ahead elsewhere since this cell got the focus.
+fn harvest_if_shown(cell: Cell) {
+  if play.aimed_patch.has(cell) { play.harvest(cell) }
+  play.aim_at(cell)
 }
 
 fn move_focus(from: Cell, direction: Direction) {
