@@ -1,4 +1,4 @@
-import test_tabs { BrowserTab, css, open_tab }
+import test_tabs { BrowserTab, css, open_blank_tab, open_tab }
 import ./almanac { chapters }
 import ./helpers { drawn_honey, harvest, status }
 
@@ -48,4 +48,17 @@ test "the whole year can be played through on the page" {
   expect ending(tab)[0] == "A whole year of honey!"
   tab.click("More combs")
   expect tab.count(css(".picker .prize.gold")) == 12
+}
+
+test "on a small phone, the look ahead's comb doesn't show through the card" {
+  tab = open_blank_tab()
+  tab.add_touch_screen()
+  tab.resize(320, 640)
+  tab.visit("/")
+  harvest(tab, [9, 17, 7, 0])
+  card = tab.bounding_box(css(".ending"))
+  expect card.overlaps(tab.bounding_box(css(".forecast svg")))
+
+  // This step fails if anything else is at that point.
+  tab.point_at(css(".ending"), card.width * 0.8, card.height - 4.0)
 }
