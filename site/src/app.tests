@@ -1,7 +1,7 @@
 // These play the first season. Its paths, from the east and clockwise, start out as
 // cc c, hc h, cl c, lh l, lh l and hh l.
 import test_tabs { css, open_tab }
-import ./helpers { drawn_honey, harvest, status }
+import ./helpers { drawn_honey, harvest, screen_sizes, status }
 
 with test_tabs
 
@@ -99,7 +99,7 @@ test "the example in the rules merges three patches of clover into one" {
 
 test "the largest season fits each size of screen, with nothing over the comb" {
   tab = open_tab("/?season=12")
-  for (width, height) in [(320, 640), (390, 800), (768, 1024), (844, 390), (1280, 720)] {
+  for (width, height) in screen_sizes {
     tab.resize(width, height)
     expect not tab.overflows_horizontally(css("html"))
     comb = tab.bounding_box(css(".board .rim"))

@@ -1,6 +1,6 @@
 import test_tabs { BrowserTab, css, open_blank_tab, open_tab }
 import ./almanac { chapters }
-import ./helpers { drawn_honey, harvest, status }
+import ./helpers { drawn_honey, harvest, screen_sizes, status }
 
 with test_tabs
 
@@ -50,15 +50,21 @@ test "the whole year can be played through on the page" {
   expect tab.count(css(".picker .prize.gold")) == 12
 }
 
-test "on a small phone, the look ahead's comb doesn't show through the card" {
+test "on each size of touch screen, nothing lies over a season's last card" {
+  set_time_limit(3m)
   tab = open_blank_tab()
   tab.add_touch_screen()
-  tab.resize(320, 640)
   tab.visit("/")
-  harvest(tab, [9, 17, 7, 0])
-  card = tab.bounding_box(css(".ending"))
-  expect card.overlaps(tab.bounding_box(css(".forecast svg")))
-
-  // This step fails if anything else is at that point.
-  tab.point_at(css(".ending"), card.width * 0.8, card.height - 4.0)
+  harvest(tab, each<List<Int>>([9, 17, 7, 0], [9, 17, 0], [9, 10, 10, 10]))
+  for (width, height) in screen_sizes {
+    tab.resize(width, height)
+    card = tab.bounding_box(css(".ending"))
+    expect card.x >= 0.0 and card.x + card.width <= F64(width)
+    for across in [0.2, 0.5, 0.8] {
+      for down in [4.0, card.height / 2.0, card.height - 4.0] {
+        // This step fails if anything else is at that point.
+        tab.point_at(css(".ending"), card.width * across, down)
+      }
+    }
+  }
 }

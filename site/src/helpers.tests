@@ -1,6 +1,8 @@
 // Steps and questions that the page's tests share.
 import test_tabs { BrowserTab, css, wait }
 
+pub const screen_sizes = [(320, 640), (390, 800), (768, 1024), (844, 390), (1280, 720)]
+
 pub fn cell(number: Int) -> Text { css("#cell-{number}") }
 
 // Clicks each of these cells, and lets the bees finish each time.
