@@ -1,5 +1,6 @@
 .ending {
   position: absolute;
+  z-index: 1;
   inset: 50% auto auto 50%;
   translate: -50% -50%;
   display: grid;
