@@ -53,6 +53,8 @@ pub fn Diary.record(edit self, name: Str, game: Game) {
     other == name or identical(@entries.get(other), (old @entries).get(other))
   }
 
+  claim every other: Text { other == name or @best(other) == old @best(other) }
+
   var best = @best(name)
   if game.is_won() { best = min(game.harvests.size, best else game.harvests.size) }
   @entries[name] = Entry { moves: game.moves(), best }

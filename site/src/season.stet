@@ -23,6 +23,7 @@ pub fn is_solution(puzzle: Puzzle, moves: [Cell]) -> Bool {
 // fewer would.
 pub fn Season.checked(take puzzle: Puzzle, take solution: List<Cell>) -> Season? {
   claim (result is none) == not (is_solution(puzzle, solution) and is_shortest(puzzle, solution))
+  claim if result is some(season) { identical(season.puzzle, puzzle) }
 
   if not is_solution(puzzle, solution) { return none }
   if solver.can_finish_within(Game(puzzle), solution.size - 1) { return none }
