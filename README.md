@@ -13,12 +13,24 @@ There are twelve chosen seasons, a comb of the day, and wild combs in three grad
 
 It's written in Stet, and needs Node 22.15 or later. Stet's pages are experimental, and this one has been tried only in Chromium.
 
+## Questions for the owner
+
+- **Should a damaged diary be salvaged?** If any one entry can't be read, the page starts an empty diary, or goes back to the one that an earlier release left, and doesn't say so. The next save replaces it, and the text is kept under a key that ends in ".unread". The page never writes such an entry itself. It could keep the readable entries and tell the player.
+- **Should a rosette need its winning moves?** Only the number of harvests is kept, so a diary that's edited by hand can claim gold. Keeping the moves would let the page check new results, but not those already earned.
+- **Should a stylus look first, as a finger does?** It's treated as a mouse, so one that can't hover harvests at its first tap. A change would have to be tried on a real tablet.
+- **Should Start over be undoable?** The button and the R key drop a game's moves at once. The best result stays.
+- **Should a phone show the month for gold?** On a narrow screen, only a screen reader gets that line.
+- **Should dates before 1970 have combs of their own?** Each shares one with a date as far after, and only a typed address reaches them. Changing that would change what those links show.
+
 ## Where the brief was silent
 
 - A month allows one harvest. The brief calls the refill both "next month's color" and "the current month's blossom". Here they're the same thing: the month that the calendar marks "Next refill" is the one that your next harvest happens in, and its blossom fills the gaps.
 - One harvest has to fill a whole order. Amounts don't add up over several, and a harvest that fits no open order only costs its month.
 - The queen's cell in the center holds no honey, and patches don't join across it.
 - Filling every order earns a blue rosette, or a gold one for the fewest harvests possible. Each calendar has one month more than that.
+- A mouse's double click counts as one click on the comb, and on anything that lies over it.
+- Enter and Space harvest the focused cell's patch only if the look ahead is showing it. If the mouse has moved that elsewhere, the first press brings it back.
+- The diary is kept where it outlasts a crash of the browser. One from an earlier release is carried over at the first save, and the old copy isn't updated after that.
 
 ## The rules that it keeps
 
@@ -36,7 +48,7 @@ These are proved, for every comb and every call that returns:
 | Going back gives the game as it was, and looking ahead gives the game that the harvest would. | `Game.rewound`, `Game.after` |
 | An order counts as ready just when some harvest would fill it now. The first harvest that fits an order is the one that fills it. | `Game.ready_orders`, `Game.month_filled`, `Game.fills_order` |
 | A game that's put in the diary comes back just as it was. Saved moves give a fresh game only if the rules refuse them. | `reloads_as_saved`, `Diary.game` |
-| Saving never loses or worsens a best result, and only a win sets one. Every other season's moves and result are left alone. | the claim on `Diary`, `Diary.record` |
+| In a diary that can be read, saving never loses or worsens a best result, and only a win sets one. Every other season's moves and result are left alone. | the claim on `Diary`, `Diary.record` |
 | From any game, the search finds a way to win if there is one, and no way is shorter. | `shortest_finish` |
 | Every season has a solution, and a win earns gold just when it can't be done in fewer harvests. | the claims on `Season`, `gold_is_fewest` |
 | A hinted harvest begins a shortest way to win. A hint says "The orders can't all be filled from here" just when that's so, and goes back no further than it must. | `hint_for`, `Season.advise` |
@@ -51,12 +63,12 @@ Two things rest on a check, and it's proved that the check can't be skipped:
 
 The proofs stop at the rules' functions. They say nothing of how long a search takes. These are only tested:
 
-- The page hands those functions the right season, game and name, and the diary survives the browser's storage. A diary that's edited by hand is believed about its best results.
+- The page hands those functions the right season, game and name, and the diary survives the browser's storage. The tests check where it's saved, and a real crash has only been tried by hand.
 - Each of the seven shapes fills its hexagon, with one cell in each place.
-- Making a wild comb comes to an end.
+- Making a wild comb comes to an end. Besides the tests' sample, one run by hand grew every comb that the page's buttons can pick, and each day's up to 2100.
 - An address keeps its puzzle from one version to the next. choice.tests pins the twelve seasons and about 200 wild and daily combs, and two of those are read back from the page. A change that altered only others would get through.
 - The page shows what the rules say: the comb, its numbers, the calendar, the jars, the look ahead and the animation. On all seven shapes, a test moves the honey by the drawn arrows alone, and has to get the comb that the page shows next.
-- The mouse, touch and keys, the Undo button, two tabs at once, and the layout on five sizes of screen.
+- The mouse, touch and keys, double clicks, the Undo button, two tabs at once, and the layout on five sizes of screen.
 
 Nothing tests what the chimes sound like, and the page hasn't been tried with a screen reader.
 
