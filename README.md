@@ -13,20 +13,19 @@ There are twelve chosen seasons, a comb of the day, and wild combs in three grad
 
 It's written in Stet, and needs Node 22.15 or later. Stet's pages are experimental, and this one has been tried only in Chromium.
 
-## Questions for the owner
+## Settled by the owner
 
-- **Should a damaged diary be salvaged?** If any one entry can't be read, the page starts an empty diary, or goes back to the one that an earlier release left, and doesn't say so. The next save replaces it, and the text is kept under a key that ends in ".unread". The page never writes such an entry itself. It could keep the readable entries and tell the player.
-- **Should a rosette need its winning moves?** Only the number of harvests is kept, so a diary that's edited by hand can claim gold. Keeping the moves would let the page check new results, but not those already earned.
-- **Should a stylus look first, as a finger does?** It's treated as a mouse, so one that can't hover harvests at its first tap. A change would have to be tried on a real tablet.
-- **Should Start over be undoable?** The button and the R key drop a game's moves at once. The best result stays.
-- **Should a phone show the month for gold?** On a narrow screen, only a screen reader gets that line.
-- **Should dates before 1970 have combs of their own?** Each shares one with a date as far after, and only a typed address reaches them. Changing that would change what those links show.
+- A damaged diary is salvaged, and the month for gold shows at every size of screen.
+- A rosette doesn't need its winning moves. Only the number of harvests is kept, and a diary that's edited by hand fools only its owner.
+- A stylus is treated as a mouse, so one that can't hover harvests at its first tap.
+- Start over can't be undone. The button and the R key drop a game's moves at once, and the best result stays.
+- A link must keep its puzzle, which sets one limit: each date before 1970 shares its comb with the date as far after. Only a typed address reaches them.
+- The refill is the month that the calendar marks "Next refill". A month allows one harvest, so that's the month in which your next one happens. The brief calls it both "next month's color" and "the current month's blossom".
+- One harvest has to fill a whole order. Amounts don't add up over several, and a harvest that fits no open order only costs its month.
+- The queen's cell in the center holds no honey, and patches don't join across it.
 
 ## Where the brief was silent
 
-- A month allows one harvest. The brief calls the refill both "next month's color" and "the current month's blossom". Here they're the same thing: the month that the calendar marks "Next refill" is the one that your next harvest happens in, and its blossom fills the gaps.
-- One harvest has to fill a whole order. Amounts don't add up over several, and a harvest that fits no open order only costs its month.
-- The queen's cell in the center holds no honey, and patches don't join across it.
 - Filling every order earns a blue rosette, or a gold one for the fewest harvests possible. Each calendar has one month more than that.
 - A mouse's double click counts as one click on the comb, and on anything that lies over it.
 - Enter and Space harvest the focused cell's patch only if the look ahead is showing it. If the mouse has moved that elsewhere, the first press brings it back.
