@@ -1,3 +1,4 @@
+import json
 import test_tabs { BrowserTab, TabStorageArea, css, open_tab }
 import ./helpers { harvest, status }
 
@@ -58,4 +59,72 @@ test "one bad entry costs only its own season, and the page says so until a save
   expect not tab.is_visible(notice) and rosettes(tab) == ["1 gold", "2 gold"]
   expect tab.count(css(".calendar .past")) == 1
   expect tab.stored(area, unread_key) == one_bad_entry
+}
+
+test "text that's no diary is told of and kept, and play starts from the earlier diary or afresh" {
+  (earlier, shown) = each<(Text?, List<Text>)>((none, []), (one_bad_entry, ["1 gold", "2 gold"]))
+  text = each("\{oops", "", "[]", `{"entries":5}`)
+  tab = open_with(text, earlier: earlier, season: "2")
+  expect tab.is_visible(notice) and rosettes(tab) == shown
+  tab.visit("/?season=1")
+  tab.press("r")
+  harvest(tab, [9, 17, 0])
+  expect tab.is_visible("Gold rosette!") and not tab.is_visible(notice)
+  expect tab.stored(:unsent, unread_key) == text and tab.stored(:local, unread_key) == earlier
+}
+
+test "nothing is said if there's no diary, or if the one in use is sound" {
+  sound = `{"entries":{"2":{"moves":[5],"best":4}}}`
+  (diary, earlier) =
+    each<(Text?, Text?)>((none, none), (none, sound), (sound, one_bad_entry), (sound, "\{oops"))
+  tab = open_with(diary, earlier: earlier)
+  expect not tab.is_visible(notice)
+  tab.press("r")
+  expect not tab.is_visible(notice)
+  expect tab.stored(:unsent, unread_key) is none and tab.stored(:local, unread_key) is none
+}
+
+// Each of these is in the place of season 3's entry, and the rules refuse the last two's moves.
+const bad_entries: List<Text> = [
+  "null",
+  "7",
+  `"\ud800"`,
+  "[]",
+  `{"moves":[-1]}`,
+  `{"moves":"9"}`,
+  `{"moves":[1e999]}`,
+  `{"best":"gold"}`,
+  `{"best":4,"best":4}`,
+  "\{\"moves\":{"[".repeat(200)}{"]".repeat(200)}}",
+  `{},"3":null`,
+  `{"moves":[400]}`,
+  `{"moves":[0,0,0,0,0,0]}`,
+]
+
+// How the page comes to meet the damage. A frozen tab doesn't hear of another's write.
+type Arrival = at_opening | from_earlier_release | from_another_tab | while_frozen
+
+test "whatever is wrong with an entry, and wherever it is, the rest is kept and the player is told" {
+  set_time_limit(4m)
+  arrival = Arrival.all[each(0..Arrival.all.size)]
+  area: TabStorageArea = if arrival == :from_earlier_release { :local } else { :unsent }
+  tab = open_tab("/")
+  for at, bad in bad_entries {
+    var entries: List<Text> = [`"1":{"moves":[],"best":4}`, `"2":{"moves":[5],"best":4}`]
+    mended = "\{\"entries\":\{{entries.join(",")},\"3\":\{\"moves\":[]}}}"
+    entries.insert(at % 3, "\"3\":{bad}")
+    text = "\{\"entries\":\{{entries.join(",")}}}"
+
+    tab.store(:unsent, key, none)
+    tab.visit("/?season=3")
+    tab.store(area, key, text, is_heard: arrival != :while_frozen)
+    if arrival is :at_opening | :from_earlier_release { tab.reload() }
+    if arrival == :while_frozen { tab.press("r") }
+    expect rosettes(tab) == ["1 blue", "2 gold"] and tab.is_visible(notice)
+
+    tab.press("r")
+    tab.reload()
+    expect not tab.is_visible(notice) and tab.stored(area, unread_key) == text
+    expect tab.stored(:unsent, key) is some(saved) and json.equals(saved, mended)
+  }
 }
