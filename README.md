@@ -31,6 +31,15 @@ It's written in Stet, and needs Node 22.15 or later. Stet's pages are experiment
 - Enter and Space harvest the focused cell's patch only if the look ahead is showing it. If the mouse has moved that elsewhere, the first press brings it back.
 - The diary is kept where it outlasts a crash of the browser. One from an earlier release is carried over at the first save, and the old copy isn't updated after that.
 
+## A damaged diary
+
+- An entry that can't be read costs only its own season's game and result. If a season has two entries, the one with the better result is kept.
+- If an entry can be read but the rules refuse its moves, it costs only the game. That's found when its season is opened.
+- Text that isn't JSON, or has no object of entries, is no diary at all. The page then goes back to an earlier release's diary, or else starts an empty one.
+- In each case the top of the page says "Some of your saved play couldn’t be read.", until a save mends the diary. If it's a save that first meets the damage, a toast says so until it's dismissed.
+- That save first copies the damaged text to the key "a-year-of-honey.diary.unread" beside it, if there's room. Only the latest such text is kept.
+- An earlier release's diary is treated the same, for as long as it's the one in use.
+
 ## The rules that it keeps
 
 These are proved, for every comb and every call that returns:
@@ -47,7 +56,8 @@ These are proved, for every comb and every call that returns:
 | Going back gives the game as it was, and looking ahead gives the game that the harvest would. | `Game.rewound`, `Game.after` |
 | An order counts as ready just when some harvest would fill it now. The first harvest that fits an order is the one that fills it. | `Game.ready_orders`, `Game.month_filled`, `Game.fills_order` |
 | A game that's put in the diary comes back just as it was. Saved moves give a fresh game only if the rules refuse them. | `reloads_as_saved`, `Diary.game` |
-| In a diary that can be read, saving never loses or worsens a best result, and only a win sets one. Every other season's moves and result are left alone. | the claim on `Diary`, `Diary.record` |
+| Salvaging keeps each season's best result among the entries that were read, and makes up no entry. A sound diary is read as it is. | `Diary.of`, `Diary.read` |
+| Saving never loses or worsens a best result, and only a win sets one. Every other season's moves and result are left alone. | the claim on `Diary`, `Diary.record` |
 | From any game, the search finds a way to win if there is one, and no way is shorter. | `shortest_finish` |
 | Every season has a solution, and a win earns gold just when it can't be done in fewer harvests. | the claims on `Season`, `gold_is_fewest` |
 | A hinted harvest begins a shortest way to win. A hint says "The orders can't all be filled from here" just when that's so, and goes back no further than it must. | `hint_for`, `Season.advise` |
@@ -63,6 +73,7 @@ Two things rest on a check, and it's proved that the check can't be skipped:
 The proofs stop at the rules' functions. They say nothing of how long a search takes. These are only tested:
 
 - The page hands those functions the right season, game and name, and the diary survives the browser's storage. The tests check where it's saved, and a real crash has only been tried by hand.
+- Picking the readable entries out of damaged text, telling the player, and keeping that text.
 - Each of the seven shapes fills its hexagon, with one cell in each place.
 - Making a wild comb comes to an end. Besides the tests' sample, one run by hand grew every comb that the page's buttons can pick, and each day's up to 2100.
 - An address keeps its puzzle from one version to the next. choice.tests pins the twelve seasons and about 200 wild and daily combs, and two of those are read back from the page. A change that altered only others would get through.
@@ -81,7 +92,7 @@ It's all in site/src.
 | Seasons | season, solver, advice, almanac, wild, choice, diary |
 | Lemmas | proofs/comb, proofs/game, proofs/solver |
 | Drawing and wording | geometry, flow, words |
-| The page's state | play, hints, motion, sound |
+| The page's state | play, saves, hints, motion, sound |
 | Views | app, board, picture, forecast, calendar, orders, controls, ending, picker, help, commands, meadow, art |
 
 The page uses Stet's look, icons, dialogs, toasts and shortcuts. It leaves out three parts that might have fitted:

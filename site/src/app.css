@@ -57,6 +57,9 @@ main {
   h1 { --token-size: 1.6rem; font-size: 1.2rem; }
   .roomy-only { display: none; }
 
+  /* A notice takes the title's place, so that it moves and covers nothing else. */
+  h1:has(+ [role="alert"]) { display: none; }
+
   main {
     grid-template:
       "before" auto

@@ -18,6 +18,7 @@ import ./motion
 import ./orders { Orders }
 import ./picker { Picker }
 import ./play
+import ./saves
 
 const config = site.Config { base: "./" }
 
@@ -68,6 +69,7 @@ view Page() {
 view Masthead() {
   <header class="masthead">
     <h1><art.Token honey={:clover}/>"A Year of Honey"</h1>
+    <saves.Notice/>
     <sound.Switch/>
     <button class="ghost" aria-label="How to play" on.click={run(:help)}>
       <Icon name={icons.circle_help}/><span class="roomy-only">"How to play"</span>

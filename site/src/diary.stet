@@ -23,6 +23,57 @@ pub Diary is Json
 
 pub fn Diary.new() -> Diary { Diary {} }
 
+// Reads saved text, and leaves out each entry that can't be read. It returns none if the text isn't
+// a diary at all.
+pub fn Diary.read(text: Str) -> Diary? {
+  claim if json.try_decode<Diary>(text) is some(sound) { identical(result, some(sound)) }
+
+  if json.try_decode<Diary>(text) is some(sound) { return sound }
+  Diary.of(try readable_entries(text))
+}
+
+fn readable_entries(text: Str) -> List<(Text, Entry)>? {
+  // Without these, one entry with a repeated name or too much nesting would fail the whole text.
+  options = json.Options { allow_duplicates: true, keep_deeper_raw: true }
+  document = json.parse_with(text, options) catch _ { return none }
+  fields = (try document.root().as_object()).list().filter(field => field.name == "entries")
+  objects = fields.filter_map(field => field.value.as_object())
+  if objects.is_empty() { return none }
+  objects.flat_map(members => members.list()).filter_map(member => {
+    (Text(member.name), try json.try_decode<Entry>(member.value.json()))
+  })
+}
+
+// If a season has several entries, it gets the one with the best result.
+fn Diary.of(entries: [(Text, Entry)]) -> Diary {
+  // No result is lost or made worse, and no entry is lost or made up.
+  claim every (name, entry) in entries { result.does_as_well_as(name, entry) }
+  claim every name, kept in result.entries { entries.has((name, kept)) }
+
+  var diary = Diary()
+  for (name, entry) in entries {
+    if not diary.does_as_well_as(name, entry) { diary.entries[name] = entry }
+  }
+
+  diary
+}
+
+fn Diary.does_as_well_as(self, name: Str, entry: Entry) -> Bool {
+  @entries.has(name)
+    and (entry.best is not some(best) or (@best(name) is some(kept) and kept <= best))
+}
+
+// Whether every entry in this text can be read, and the rules allow the moves in this season's.
+// The other seasons' moves aren't tried, since each wild comb would have to be grown.
+pub fn is_all_readable(text: Str, name: Str, puzzle: Puzzle) -> Bool {
+  claim result
+    == (json.try_decode<Diary>(text) is some(sound) and puzzle.allows(sound.saved_moves(name)))
+
+  diary = json.try_decode<Diary>(text) else return false
+  entry = diary.entries.get(name) else return true
+  replay(puzzle, entry.moves) is not none
+}
+
 spec fn Diary.saved_moves(self, name: Str) -> [Cell] {
   if @entries.get(name) is some(entry) { entry.moves } else { [] }
 }

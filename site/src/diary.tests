@@ -29,3 +29,29 @@ test "the next chapter is one that hasn't been won, until they all have" {
   for number in 1..=12 { diary.entries["{number}"] = Entry { best: 9 } }
   expect diary.next_chapter(0) is none
 }
+
+fn read_back(text: Str) -> Text? { Diary.read(text).map(diary => json.encode(diary)) }
+
+test "a repeated name costs no result" {
+  gold = `{"entries":{"1":{"moves":[],"best":3}}}`
+  expect read_back(`{"entries":{"1":{"best":3},"1":{"best":4},"1":{}}}`) == gold
+  expect read_back(`{"entries":{"1":{},"1":{"best":4},"1":{"best":3}}}`) == gold
+  expect read_back(`{"entries":{"1":{"best":3}},"entries":{},"entries":5}`) == gold
+}
+
+type Written = sound(Entry) | anything(json.Sample)
+
+test "among entries of any shape, just those that can be read are kept" (written: List<Written>) {
+  var members = List<Text>(), expected = Diary {}
+  for number, one in written {
+    text = match one {
+      :sound(entry) => json.encode(entry)
+      :anything(sample) => sample.tree().json()
+    }
+
+    members.push("\"{number}\":{text}")
+    if json.try_decode<Entry>(text) is some(entry) { expected.entries["{number}"] = entry }
+  }
+
+  expect Diary.read("\{\"entries\":\{{members.join(",")}}}") == expected
+}

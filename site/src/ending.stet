@@ -6,6 +6,7 @@ import ./art
 import ./diary { rosette_for }
 import ./picker
 import ./play
+import ./saves
 
 pub view Ending(on.browse) {
   <section class="ending panel" tabindex="-1" autofocus aria-labelledby="ending-title">
@@ -16,7 +17,7 @@ pub view Ending(on.browse) {
 view Won(on.browse) {
   live harvests = play.game.harvests.size
   live rosette = rosette_for(@harvests, play.season.par())
-  live is_year_done = play.choice is :chapter(_) and play.diary.next_chapter(0) is none
+  live is_year_done = play.choice is :chapter(_) and saves.diary.next_chapter(0) is none
 
   <art.Prize rosette={@rosette}/>
   <h2 id="ending-title">
@@ -39,7 +40,7 @@ view Won(on.browse) {
 }
 
 view Onward(on.browse) {
-  if play.choice is :chapter(index) and play.diary.next_chapter(index) is some(next) {
+  if play.choice is :chapter(index) and saves.diary.next_chapter(index) is some(next) {
     // A second click is the rest of a double click on the link that opened this season.
     <a
       class="button primary"

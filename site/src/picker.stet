@@ -9,6 +9,7 @@ import ./choice { ChapterIndex, Choice }
 import ./geometry
 import ./picture
 import ./play
+import ./saves
 import ./wild { Grade }
 
 pub view Picker(on.close) {
@@ -32,7 +33,7 @@ pub view Picker(on.close) {
           <h3>"Comb of the day"</h3>
           <p>"A new one every morning, the same for everyone."</p>
           <a class="button" href={play.link_to(:daily(date))} on.click={on.close()}>
-            if play.diary.best(Choice.daily(date).name()) is none {
+            if saves.diary.best(Choice.daily(date).name()) is none {
               "Play today’s"
             } else {
               "Solved today. Play it again"
@@ -77,6 +78,6 @@ view ChapterLink(index: ChapterIndex, on.pick) {
       <picture.Thumbnail comb={@comb}/>
     </svg>
     <span>"{index + 1}. {chapters[index].title}"</span>
-    if play.diary.chapter_rosette(index) is some(rosette) { <art.Prize rosette={rosette}/> }
+    if saves.diary.chapter_rosette(index) is some(rosette) { <art.Prize rosette={rosette}/> }
   </a>
 }

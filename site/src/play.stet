@@ -1,28 +1,18 @@
 // The season that's being played, and the moves that a player can make in it.
 import router
-import storage
 import widgets/toasts
 import ./sound
 import ./choice { Choice }
-import ./diary { Diary }
 import ./flow { Flow }
 import ./frame { Cell }
-import ./game { Game }
 import ./motion
-
-const diary_key = "a-year-of-honey.diary"
-
-// Only `:unsent` outlasts a browser's crash. Earlier releases saved in `:local`, and that diary
-// stands in until the first save here.
-live earlier = storage.slot(diary_key, Diary())
-live saved = storage.slot(diary_key, @earlier.value, area: :unsent)
-pub live diary = @saved.value
+import ./saves
 
 pub var choice = choice_in_address()
 pub live season = @choice.season()
 
 // The diary is the only record of the game, so a reload or a second tab shows the same one.
-pub live game = @diary.game(@choice.name(), @season.puzzle)
+pub live game = saves.diary.game(@choice.name(), @season.puzzle)
 
 // The cell that the player is thinking of harvesting, and what would come of it.
 pub var aim: Cell? = none
@@ -33,7 +23,7 @@ pub live aimed_patch = @settled_aim.map(cell => @game.comb.patch_at(cell)) else 
 pub fn link_to(target: Choice) -> Href { "?season={target.name()}" }
 
 fn choice_in_address() -> Choice {
-  Choice.named(router.query("season") else "") else @diary.next_chapter(0) else :chapter(0)
+  Choice.named(router.query("season") else "") else saves.diary.next_chapter(0) else :chapter(0)
 }
 
 task follow_address {
@@ -61,18 +51,13 @@ pub fn harvest(cell: Cell) {
   order = next.order_filled_in(@game.harvests.size)
   motion.show(Flow(@game.comb, patch, blossom), order)
   sound.harvest(patch.size, fills_order: order is not none)
-  save(next)
+  saves.record(next)
 }
 
 // Takes back all but the first `kept` harvests.
 pub fn go_back(kept: Size) {
   motion.stop()
-  save(@game.rewound(min(kept, @game.harvests.size)))
+  saves.record(@game.rewound(min(kept, @game.harvests.size)))
 }
 
 pub fn undo() { go_back(max(@game.harvests.size - 1, 0)) }
-
-fn save(next: Game) {
-  name = @choice.name()
-  @saved.change(it => it.record(name, next))
-}

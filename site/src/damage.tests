@@ -36,6 +36,7 @@ fn rosettes(tab: BrowserTab) -> List<Text> {
 }
 
 test "one bad entry costs only its own season, and the page says so until a save mends it" {
+  set_time_limit(2m)
   area = each(TabStorageArea.unsent, TabStorageArea.local)
   tab = if area == :unsent {
     open_with(one_bad_entry)
@@ -62,6 +63,7 @@ test "one bad entry costs only its own season, and the page says so until a save
 }
 
 test "text that's no diary is told of and kept, and play starts from the earlier diary or afresh" {
+  set_time_limit(3m)
   (earlier, shown) = each<(Text?, List<Text>)>((none, []), (one_bad_entry, ["1 gold", "2 gold"]))
   text = each("\{oops", "", "[]", `{"entries":5}`)
   tab = open_with(text, earlier: earlier, season: "2")
@@ -96,7 +98,7 @@ const bad_entries: List<Text> = [
   `{"best":"gold"}`,
   `{"best":4,"best":4}`,
   "\{\"moves\":{"[".repeat(200)}{"]".repeat(200)}}",
-  `{},"3":null`,
+  `{"moves":[6]},"3":null`,
   `{"moves":[400]}`,
   `{"moves":[0,0,0,0,0,0]}`,
 ]
