@@ -58,6 +58,7 @@ These are proved, for every comb and every call that returns:
 | A game that's put in the diary comes back just as it was. Saved moves give a fresh game only if the rules refuse them. | `reloads_as_saved`, `Diary.game` |
 | Salvaging keeps each season's best result among the entries that were read, and makes up no entry. A sound diary is read as it is. | `Diary.of`, `Diary.read` |
 | Saving never loses or worsens a best result, and only a win sets one. Every other season's moves and result are left alone. | the claim on `Diary`, `Diary.record` |
+| Nothing on the page writes to the browser's storage, apart from saving a game and the sound's switch. | the claim in app.stet |
 | From any game, the search finds a way to win if there is one, and no way is shorter. | `shortest_finish` |
 | Every season has a solution, and a win earns gold just when it can't be done in fewer harvests. | the claims on `Season`, `gold_is_fewest` |
 | A hinted harvest begins a shortest way to win. A hint says "The orders can't all be filled from here" just when that's so, and goes back no further than it must. | `hint_for`, `Season.advise` |
@@ -73,6 +74,7 @@ Two things rest on a check, and it's proved that the check can't be skipped:
 The proofs stop at the rules' functions. They say nothing of how long a search takes. These are only tested:
 
 - The page hands those functions the right season, game and name, and the diary survives the browser's storage. The tests check where it's saved, and a real crash has only been tried by hand.
+- Those two writers lose no result. A test presses every control and shortcut, and reads the diary back after each.
 - Picking the readable entries out of damaged text, telling the player, and keeping that text.
 - Each of the seven shapes fills its hexagon, with one cell in each place.
 - Making a wild comb comes to an end. Besides the tests' sample, one run by hand grew every comb that the page's buttons can pick, and each day's up to 2100.

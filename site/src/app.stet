@@ -22,6 +22,10 @@ import ./saves
 
 const config = site.Config { base: "./" }
 
+// Nothing on the page can replace or erase the diary. It's written only by saving a game, and
+// `Diary.record` never loses a result.
+claim never uses Storage.set except [saves.record, sound.toggle]
+
 type Overlay = picker | help
 
 var overlay: Overlay? = none

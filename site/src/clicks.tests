@@ -5,10 +5,9 @@ import test_tabs { BrowserTab, css, open_tab }
 import ./almanac { chapters }
 import ./diary { Diary }
 import ./game { replay }
+import ./helpers { diary_key }
 
 with test_tabs
-
-const diary_key = "a-year-of-honey.diary"
 
 // How far every chapter has been played, which settles what a second click would land on.
 type Progress = begun | won

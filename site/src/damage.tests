@@ -1,11 +1,10 @@
 import json
 import test_tabs { BrowserTab, TabStorageArea, css, open_tab }
-import ./helpers { harvest, status }
+import ./helpers { diary_key, harvest, rosettes, status }
 
 with test_tabs
 
-const key = "a-year-of-honey.diary"
-const unread_key = "{key}.unread"
+const unread_key = "{diary_key}.unread"
 const notice = "Some of your saved play couldn’t be read."
 
 const one_bad_entry =
@@ -13,26 +12,10 @@ const one_bad_entry =
 
 fn open_with(diary: Str?, earlier: Str? = none, season: Str = "1") -> BrowserTab {
   tab = open_tab("/")
-  tab.store(:unsent, key, diary)
-  tab.store(:local, key, earlier)
+  tab.store(:unsent, diary_key, diary)
+  tab.store(:local, diary_key, earlier)
   tab.visit("/?season={season}")
   tab
-}
-
-// What the list of seasons shows, as in "1 gold".
-fn rosettes(tab: BrowserTab) -> List<Text> {
-  tab.click("Seasons")
-  var shown = List<Text>()
-  for number in 1..=12 {
-    for color in ["blue", "gold"] {
-      if tab.count(css(".picker li:nth-child({number}) .prize.{color}")) > 0 {
-        shown.push("{number} {color}")
-      }
-    }
-  }
-
-  tab.click("Close")
-  shown
 }
 
 test "one bad entry costs only its own season, and the page says so until a save mends it" {
@@ -117,9 +100,9 @@ test "whatever is wrong with an entry, and wherever it is, the rest is kept and 
     entries.insert(at % 3, "\"3\":{bad}")
     text = "\{\"entries\":\{{entries.join(",")}}}"
 
-    tab.store(:unsent, key, none)
+    tab.store(:unsent, diary_key, none)
     tab.visit("/?season=3")
-    tab.store(area, key, text, is_heard: arrival != :while_frozen)
+    tab.store(area, diary_key, text, is_heard: arrival != :while_frozen)
     if arrival is :at_opening | :from_earlier_release { tab.reload() }
     if arrival == :while_frozen { tab.press("r") }
     expect rosettes(tab) == ["1 blue", "2 gold"] and tab.is_visible(notice)
@@ -127,6 +110,6 @@ test "whatever is wrong with an entry, and wherever it is, the rest is kept and 
     tab.press("r")
     tab.reload()
     expect not tab.is_visible(notice) and tab.stored(area, unread_key) == text
-    expect tab.stored(:unsent, key) is some(saved) and json.equals(saved, mended)
+    expect tab.stored(:unsent, diary_key) is some(saved) and json.equals(saved, mended)
   }
 }

@@ -1,6 +1,8 @@
 // Steps and questions that the page's tests share.
 import test_tabs { BrowserTab, css, wait }
 
+pub const diary_key = "a-year-of-honey.diary"
+
 pub const screen_sizes = [(320, 640), (390, 800), (768, 1024), (844, 390), (1280, 720)]
 
 pub fn cell(number: Int) -> Text { css("#cell-{number}") }
@@ -27,4 +29,57 @@ pub fn drawn_honey(tab: BrowserTab, picture: Str = ".board") -> Text {
   }
 
   letters
+}
+
+// What the list of seasons shows, as in "1 gold".
+pub fn rosettes(tab: BrowserTab) -> List<Text> {
+  tab.click("Seasons")
+  var shown = List<Text>()
+  for number in 1..=12 {
+    for color in ["blue", "gold"] {
+      if tab.count(css(".picker li:nth-child({number}) .prize.{color}")) > 0 {
+        shown.push("{number} {color}")
+      }
+    }
+  }
+
+  tab.click("Close")
+  shown
+}
+
+// Between them, these show every control on the page. Each has the season that's open, its moves,
+// and any key that's pressed next.
+pub table Scene | season: Str | moves: Str | key: Str {
+  begun | "1" | "9" | ""
+  dead_end | "1" | "9,10,10" | "h"
+  lost | "1" | "9,10,10,10" | ""
+  won_blue | "1" | "9,17,7,0" | ""
+  won_wild | "gentle-1" | "1,3,0,0" | ""
+  won_daily | "2027-03-01" | "6,4,0,0,1" | ""
+  bad_link | "13" | "" | ""
+  seasons | "1" | "9" | "s"
+  help | "1" | "9" | "?"
+}
+
+// The scene's season has been won before, in 3 harvests. `others` are more of the diary's entries.
+pub fn show(tab: BrowserTab, scene: Scene, others: Str) {
+  entry = "\"{scene.season}\":\{\"moves\":[{scene.moves}],\"best\":3}"
+  tab.store(:unsent, diary_key, "\{\"entries\":\{{entry},{others}}}")
+  tab.visit("/?season={scene.season}")
+  if not scene.key.is_empty() { tab.press(scene.key) }
+}
+
+// Calls `act` once for each control that Tab stops at, with the scene shown afresh and the focus on
+// that control. So a control that's added later is tried too.
+pub fn at_each_control(tab: BrowserTab, scene: Scene, others: Str, act: fn()) {
+  show(tab, scene, others)
+  is_dialog = tab.count(css("dialog")) > 0
+  (scope, first) = if is_dialog { ("dialog", "Close") } else { (".page", "Sound") }
+  for stop in 0..tab.count(css("{scope} :is(a, button:enabled, [tabindex='0'])")) {
+    show(tab, scene, others)
+    tab.focus(first)
+    for _ in 0..stop { tab.press("tab") }
+    expect tab.count(css(":focus")) == 1
+    act()
+  }
 }

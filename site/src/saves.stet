@@ -46,7 +46,8 @@ fn find_damage() -> List<Damage> {
 // Saves the open season's game.
 pub fn record(game: Game) {
   for found in find_damage() {
-    // A frozen tab misses other tabs' writes, and this save mends the damage before the notice shows.
+    // A frozen tab misses other tabs' writes, and this save mends the damage before the notice
+    // shows.
     if not @damage.has(found) { toasts.show(notice, kind: :warning, duration: 0s) }
     _ = Storage.set(found.area, "{diary_key}.unread", found.text)
   }

@@ -41,13 +41,15 @@ fn ring(semitones: Int, delay: F64, length: F64) {
   tone.stop(start + length)
 }
 
+pub fn toggle() { @is_on.set(not @is_on.value) }
+
 pub view Switch() {
   <button
     class="ghost icon"
     role="switch"
     aria-label="Sound"
     aria-checked={@is_on.value}
-    on.click={@is_on.set(not @is_on.value)}
+    on.click={toggle()}
   >
     <Icon name={if @is_on.value { icons.volume_2 } else { icons.volume_x }}/>
   </button>

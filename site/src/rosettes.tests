@@ -1,0 +1,51 @@
+// A result that has been earned is never lost, whatever is done on the page.
+import test_tabs { BrowserTab, css, open_tab, wait }
+import ./commands
+import ./diary { Diary }
+import ./helpers { Scene, at_each_control, diary_key, harvest, rosettes, show }
+
+with test_tabs
+
+const earned =
+  `"2":{"moves":[5],"best":4},"12":{"best":8},"2027-02-01":{"best":5},"tricky-7":{"best":6}`
+
+fn expect_results_kept(tab: BrowserTab, scene: Scene) {
+  wait(3s)
+  saved = Diary.read(tab.stored(:unsent, diary_key) else "") else Diary()
+  expect saved.best(scene.season) == 3 and saved.best("2") == 4 and saved.best("12") == 8
+  expect saved.best("2027-02-01") == 5 and saved.best("tricky-7") == 6
+}
+
+test "a link to no season leaves a gold rosette alone" {
+  tab = open_tab("/")
+  harvest(tab, [9, 17, 0])
+  tab.visit("/?season=13")
+  expect tab.is_visible("That link doesn’t lead to a season, so here’s another.")
+  expect rosettes(tab) == ["1 gold"]
+  tab.reload()
+  expect rosettes(tab) == ["1 gold"]
+}
+
+test "no control, key or step through the history loses a result" {
+  set_time_limit(4m)
+  scene = Scene.all[each(0..Scene.all.size)]
+  tab = open_tab("/")
+  tab.set_frame_rate(4)
+  at_each_control(tab, scene, earned, () => {
+    tab.click(css(":focus"))
+    expect_results_kept(tab, scene)
+  })
+
+  for command in commands.all {
+    show(tab, scene, earned)
+    tab.press(command.keys)
+    tab.press("escape")
+    expect_results_kept(tab, scene)
+  }
+
+  tab.visit("/?season=2")
+  for key in ["u", "r"] { tab.press(key) }
+  tab.back()
+  tab.forward()
+  expect_results_kept(tab, scene)
+}
