@@ -1,5 +1,6 @@
+import json
 import test_tabs { BrowserTab, css, open_blank_tab, open_tab, wait }
-import ./helpers { cell, status }
+import ./helpers { Scene, at_each_control, cell, diary_key, show, status }
 
 with test_tabs
 
@@ -47,4 +48,95 @@ test "after a finger's Try again, no patch is outlined, and the first tap only l
   wait(3s)
   expect tab.is_disabled("Undo")
   expect tab.count(css(".outline:not(.dashed)")) == 1
+}
+
+// Season 2 is lost, so Next season leads from one card to another. Otherwise it leads to a comb.
+const next_is_lost = `"2":{"moves":[0,0,0,0,0]}`
+const next_is_begun = `"2":{"moves":[5]}`
+
+// Holds a key down for a while, on the control that has the focus.
+fn expect_place_kept(tab: BrowserTab, key: Str) {
+  control = tab.name_of(css(":focus"))
+  is_cell = is_on_comb(tab)
+  is_hint = tab.count(css(".buttons :last-child:focus")) == 1
+  saved = tab.stored(:unsent, diary_key) else ""
+  tab.key_down(key)
+  wait(1s)
+  tab.key_repeat(key)
+  tab.key_up(key)
+  wait(3s)
+
+  // Only a press on a cell may harvest.
+  if not is_cell {
+    expect moves_in(tab.stored(:unsent, diary_key) else "") <= moves_in(saved)
+  }
+
+  expect tab.count(css(":focus:not(:disabled)")) == 1
+  if tab.name_of(css(":focus")) == control or tab.count(css("dialog :focus")) == 1 { return }
+  if is_hint and tab.count(css(".buttons :last-child:focus")) == 1 { return }
+  expect if tab.count(css(".ending")) == 1 {
+    tab.is_focused(css(".ending"))
+  } else {
+    is_on_comb(tab)
+  }
+}
+
+fn moves_in(saved: Str) -> Int {
+  var moves = 0
+  for entry in json.parse(saved).at("entries").entries() {
+    moves += entry.value.at("moves").items().count()
+  }
+
+  moves
+}
+
+test "after any key on any control, the focus is still there, or is on the comb or its card" {
+  set_time_limit(4m)
+  scene = Scene.all[each(0..Scene.all.size)]
+  tab = open_tab("/")
+  tab.set_frame_rate(4)
+  keys: List<Text> = if scene is :seasons | :help {
+    ["enter", "escape"]
+  } else {
+    ["enter", "space", "u", "r"]
+  }
+
+  for key in keys {
+    at_each_control(tab, scene, next_is_begun, () => expect_place_kept(tab, key))
+  }
+}
+
+test "if Next season leads to one that has ended, its card gets the focus" {
+  tab = open_tab("/")
+  show(tab, :won_blue, next_is_lost)
+  tab.press_in("Next season", "enter")
+  expect tab.is_visible("The blossom is over") and tab.is_focused(css(".ending"))
+}
+
+test "a season that's picked by key gets the focus, and a dialog that's only closed gives it back" {
+  tab = open_tab("/?season=12")
+  tab.press_in("Seasons", "enter")
+  tab.press("escape")
+  expect tab.is_focused("Seasons")
+  tab.focus(cell(59))
+  if each(false, true) { tab.click("Seasons") } else { tab.press("s") }
+  tab.press_in("5. Snail Lane", "enter")
+  expect is_on_comb(tab) and tab.is_disabled("Undo")
+}
+
+test "a mouse's click never sends the focus to the comb" {
+  (scene, control) = each<(Scene, Text)>(
+    (:begun, "Undo"),
+    (:begun, "Start over"),
+    (:lost, "Try again"),
+    (:won_blue, "Next season"),
+    (:seasons, "5. Snail Lane"),
+    (:seasons, "Close"),
+    (:bad_link, "Dismiss"),
+  )
+  tab = open_tab("/")
+  show(tab, scene, next_is_begun)
+  for _ in 0..2 { tab.press("tab") }
+  tab.click(control)
+  expect not is_on_comb(tab)
 }
