@@ -29,6 +29,8 @@ It's written in Stet, and needs Node 22.15 or later. Stet's pages are experiment
 - Filling every order earns a blue rosette, or a gold one for the fewest harvests possible. Each calendar has one month more than that.
 - A mouse's double click counts as one click on the comb, and on anything that lies over it.
 - Enter and Space harvest the focused cell's patch only if the look ahead is showing it. If the mouse has moved that elsewhere, the first press brings it back.
+- When a key press removes or disables what had the focus, or opens another season, the focus goes to the comb, or to the ending card if one is showing. That press harvests nothing, even if it's held. A mouse or a finger never sends the focus there.
+- A dialog or a toast that's only closed gives the focus back to where it came from, as browsers do. It goes to the comb if there's no such place.
 - The diary is kept where it outlasts a crash of the browser. One from an earlier release is carried over at the first save, and the old copy isn't updated after that.
 
 ## A damaged diary
@@ -94,7 +96,7 @@ It's all in site/src.
 | Seasons | season, solver, advice, almanac, wild, choice, diary |
 | Lemmas | proofs/comb, proofs/game, proofs/solver |
 | Drawing and wording | geometry, flow, words |
-| The page's state | play, saves, hints, motion, sound |
+| The page's state | play, saves, hints, motion, sound, focus |
 | Views | app, board, picture, forecast, calendar, orders, controls, ending, picker, help, commands, meadow, art |
 
 The page uses Stet's look, icons, dialogs, toasts and shortcuts. It leaves out three parts that might have fitted:

@@ -10,6 +10,7 @@ import ./calendar { Calendar }
 import ./commands { Action }
 import ./controls { Controls }
 import ./ending { Ending }
+import ./focus
 import ./forecast { Forecast }
 import ./help { Help }
 import ./hints
@@ -44,7 +45,11 @@ fn run(command: Action) {
 view Page() {
   <div
     class="page"
-    on.keydown={if @listener.press(event, commands.all) is some(command) { run(command) }}
+    on.keydown={
+      focus.note_key()
+      if @listener.press(event, commands.all) is some(command) { run(command) }
+    }
+    on.keyup={focus.note_key()}
   >
     <art.Definitions/>
     <Meadow blossom={play.game.next_blossom()}/>

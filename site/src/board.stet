@@ -6,8 +6,9 @@ import ./motion
 import ./picture
 import ./play
 
-// The one cell that Tab stops at.
+// The one cell that Tab stops at is the last to have had the focus, if this comb has such a cell.
 var cursor: Cell = 0
+pub live tab_stop = min(@cursor, play.game.comb.cells.size - 1)
 
 // A finger can't hover, so its first tap on a patch only aims at it.
 type Press = aims | harvests | harvests_by_finger
@@ -58,7 +59,7 @@ view Target(cell: Cell) {
     href="#wax"
     transform={center(@comb.frame.places[cell]).translation()}
     role="button"
-    tabindex={if cell == min(@cursor, @comb.cells.size - 1) { 0 } else { -1 }}
+    tabindex={if cell == @tab_stop { 0 } else { -1 }}
     aria-label="{@batch.label()}, {geometry.address(@comb.frame, cell)}{@remark}"
     aria-disabled={play.game.is_over()}
     on.pointermove={if not event.touch { play.aim_at(cell) }}

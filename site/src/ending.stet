@@ -9,7 +9,7 @@ import ./play
 import ./saves
 
 pub view Ending(on.browse) {
-  <section class="ending panel" tabindex="-1" autofocus aria-labelledby="ending-title">
+  <section id="ending" class="ending panel" tabindex="-1" autofocus aria-labelledby="ending-title">
     if play.game.is_won() { <Won on.browse={on.browse()}/> } else { <Lost/> }
   </section>
 }

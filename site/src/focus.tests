@@ -58,7 +58,10 @@ const next_is_begun = `"2":{"moves":[5]}`
 fn expect_place_kept(tab: BrowserTab, key: Str) {
   control = tab.name_of(css(":focus"))
   is_cell = is_on_comb(tab)
-  is_hint = tab.count(css(".buttons :last-child:focus")) == 1
+
+  // The Hint button's label can change, and a toast gives the focus back to it, as the stop before.
+  hint = css(".buttons > :last-child")
+  may_be_on_hint = tab.is_focused(hint) or control == "Dismiss"
   saved = tab.stored(:unsent, diary_key) else ""
   tab.key_down(key)
   wait(1s)
@@ -73,7 +76,7 @@ fn expect_place_kept(tab: BrowserTab, key: Str) {
 
   expect tab.count(css(":focus:not(:disabled)")) == 1
   if tab.name_of(css(":focus")) == control or tab.count(css("dialog :focus")) == 1 { return }
-  if is_hint and tab.count(css(".buttons :last-child:focus")) == 1 { return }
+  if may_be_on_hint and tab.is_focused(hint) { return }
   expect if tab.count(css(".ending")) == 1 {
     tab.is_focused(css(".ending"))
   } else {
@@ -122,6 +125,14 @@ test "a season that's picked by key gets the focus, and a dialog that's only clo
   if each(false, true) { tab.click("Seasons") } else { tab.press("s") }
   tab.press_in("5. Snail Lane", "enter")
   expect is_on_comb(tab) and tab.is_disabled("Undo")
+}
+
+test "a toast that has nowhere to give the focus back to sends it to the comb" {
+  tab = open_tab("/?season=13")
+  tab.press("shift+tab")
+  expect tab.is_focused("Dismiss")
+  tab.press(each("enter", "space", "escape"))
+  expect tab.count(css(".toast")) == 0 and is_on_comb(tab)
 }
 
 test "a mouse's click never sends the focus to the comb" {

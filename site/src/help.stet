@@ -5,6 +5,7 @@ import widgets/shortcuts
 import ./almanac
 import ./commands
 import ./flow { Flow }
+import ./focus
 import ./geometry
 import ./motion
 import ./picture
@@ -14,7 +15,12 @@ const taken = before.patch_at(0)
 const after = before.repacked(taken, :lime)
 
 pub view Help(on.close) {
-  <dialog.Dialog class="help" aria-labelledby="help-title" on.close={on.close()}>
+  <dialog.Dialog
+    class="help"
+    aria-labelledby="help-title"
+    on.close={on.close()}
+    on.keydown={focus.note_key()}
+  >
     <header>
       <h2 id="help-title">"How to keep bees"</h2>
       <button class="ghost icon" aria-label="Close" on.click={on.close()}>

@@ -49,16 +49,16 @@ pub fn rosettes(tab: BrowserTab) -> List<Text> {
 
 // Between them, these show every control on the page. Each has the season that's open, its moves,
 // and any key that's pressed next.
-pub table Scene | season: Str | moves: Str | key: Str {
-  begun | "1" | "9" | ""
-  dead_end | "1" | "9,10,10" | "h"
-  lost | "1" | "9,10,10,10" | ""
-  won_blue | "1" | "9,17,7,0" | ""
-  won_wild | "gentle-1" | "1,3,0,0" | ""
-  won_daily | "2027-03-01" | "6,4,0,0,1" | ""
-  bad_link | "13" | "" | ""
-  seasons | "1" | "9" | "s"
-  help | "1" | "9" | "?"
+pub table Scene | season: Str  | moves: Str   | key: Str {
+  begun         | "1"          | "9"          | ""
+  dead_end      | "1"          | "9,10,10"    | "h"
+  lost          | "1"          | "9,10,10,10" | ""
+  won_blue      | "1"          | "9,17,7,0"   | ""
+  won_wild      | "gentle-1"   | "1,3,0,0"    | ""
+  won_daily     | "2027-03-01" | "6,4,0,0,1"  | ""
+  bad_link      | "13"         | ""           | ""
+  seasons       | "1"          | "9"          | "s"
+  help          | "1"          | "9"          | "?"
 }
 
 // The scene's season has been won before, in 3 harvests. `others` are more of the diary's entries.

@@ -6,6 +6,7 @@ import widgets/dialog
 import ./almanac { chapters }
 import ./art
 import ./choice { ChapterIndex, Choice }
+import ./focus
 import ./geometry
 import ./picture
 import ./play
@@ -15,7 +16,12 @@ import ./wild { Grade }
 pub view Picker(on.close) {
   var today = locale.local_date(Clock.now())
 
-  <dialog.Dialog class="picker" aria-labelledby="picker-title" on.close={on.close()}>
+  <dialog.Dialog
+    class="picker"
+    aria-labelledby="picker-title"
+    on.close={on.close()}
+    on.keydown={focus.note_key()}
+  >
     <header>
       <h2 id="picker-title">"Choose a season"</h2>
       <button class="ghost icon" aria-label="Close" on.click={on.close()}>
