@@ -29,6 +29,7 @@ It's written in Stet, and needs Node 22.15 or later. Stet's pages are experiment
 - Filling every order earns a blue rosette, or a gold one for the fewest harvests possible. Each calendar has one month more than that.
 - A mouse's double click counts as one click on the comb, and on anything that lies over it.
 - Enter and Space harvest the focused cell's patch only if the look ahead is showing it. If the mouse has moved that elsewhere, the first press brings it back.
+- A finger's tap harvests only the patch that the look ahead was showing as the finger came down. If the game changes before it lifts, it only looks.
 - When a key press removes or disables what had the focus, or opens another season, the focus goes to the comb, or to the ending card if one is showing. That press harvests nothing, even if it's held. A mouse or a finger never sends the focus there.
 - A dialog or a toast that's only closed gives the focus back to where it came from, as browsers do. It goes to the comb if there's no such place.
 - The diary is kept where it outlasts a crash of the browser. One from an earlier release is carried over at the first save, and the old copy isn't updated after that.

@@ -1,5 +1,6 @@
 // The comb that the player harvests from, by mouse, finger or keyboard.
 import ./frame { Cell }
+import ./game { Game }
 import ./geometry { Direction, center }
 import ./hints
 import ./motion
@@ -10,9 +11,10 @@ import ./play
 var cursor: Cell = 0
 pub live tab_stop = min(@cursor, play.game.comb.cells.size - 1)
 
-// A finger can't hover, so its first tap on a patch only aims at it.
-type Press = aims | harvests | harvests_by_finger
-var press = Press.harvests
+// A finger can't hover, so its first tap on a patch only aims at it. This has the game, and the
+// patch that the look ahead was showing, as a finger came down on a cell.
+data Finger { game: Game, shown: List<Cell> }
+var finger: Finger? = none
 
 pub view Board() {
   live comb = play.game.comb
@@ -63,8 +65,8 @@ view Target(cell: Cell) {
     aria-label="{@batch.label()}, {geometry.address(@comb.frame, cell)}{@remark}"
     aria-disabled={play.game.is_over()}
     on.pointermove={if not event.touch { play.aim_at(cell) }}
-    on.pointerdown={begin_press(cell, is_finger: event.touch)}
-    on.click={finish_press(cell, event.click_count)}
+    on.pointerdown={begin_press(is_finger: event.touch)}
+    on.click={finish_press(cell, event)}
     on.focus={
       @cursor = cell
       play.aim_at(cell)
@@ -74,23 +76,23 @@ view Target(cell: Cell) {
   />
 }
 
-fn begin_press(cell: Cell, is_finger: Bool) {
-  @press = if not is_finger {
-    :harvests
-  } else if play.aimed_patch.has(cell) {
-    :harvests_by_finger
-  } else {
-    :aims
-  }
+fn begin_press(is_finger: Bool) {
+  @finger = if is_finger { Finger { game: play.game, shown: play.aimed_patch } } else { none }
 }
 
 // A mouse's second click never harvests. The first has either done that already, or was on a link
-// that lay over the comb. A finger's two taps may be as quick as it likes.
-fn finish_press(cell: Cell, click_count: Int) {
-  if @press == :harvests and click_count >= 2 { @press = :aims }
-  if @press != :aims { play.harvest(cell) }
-  play.aim_at(if @press == :harvests_by_finger { none } else { cell })
-  @press = :harvests
+// that lay over the comb. A finger's two taps may be as quick as it likes, but it only looks if it
+// came down on something else, or if the game has changed since.
+fn finish_press(cell: Cell, event: PointerEvent) {
+  harvests = if @finger is some(finger) {
+    finger.shown.has(cell) and finger.game == play.game
+  } else {
+    event.click_count < 2 and not event.touch
+  }
+
+  if harvests { play.harvest(cell) }
+  play.aim_at(if harvests and @finger is not none { none } else { cell })
+  @finger = none
 }
 
 fn press_key(cell: Cell, event: KeyEvent) {
