@@ -1,4 +1,5 @@
-import test_tabs { BrowserTab, css, open_blank_tab }
+import test_tabs { BrowserTab, css, open_blank_tab, wait }
+import ./helpers { cell, diary_key, screen_sizes }
 
 with test_tabs
 
@@ -32,5 +33,69 @@ test "a phone shows all that season 12 is played with" {
     expect parts.map(part => count_in_view(tab, part, width, height)) == [60, 8, 1, 4, 1, 2, 3]
     expect tab.texts(css(".calendar .month")).join(" ") == "Mar Apr May Jun Jul Aug Sep Oct"
     expect tab.texts(css(".par")) == ["Finish in September for a gold rosette."]
+  }
+}
+
+const essentials = [
+  ".board .rim", ".target", ".calendar :is(.month, .token)", ".par", ".jar", ".orders strong",
+  ".forecast, .forecast > *", ".controls p", ".buttons button", ".masthead button",
+]
+
+fn expect_all_in_view(tab: BrowserTab) {
+  for (width, height) in phone_sizes {
+    tab.resize(width, height)
+    page = tab.bounding_box(css(".page"))
+    expect page.y == 0.0 and page.height <= F64(height)
+    expect not tab.overflows_horizontally(css("html, .panel, .forecast > *"))
+    for part in essentials {
+      expect count_in_view(tab, part, width, height) == tab.count(css(part))
+    }
+
+    expect tab.bounding_box(css(".board .rim")).width > 240.0
+    boxes = tab.bounding_boxes(css(".masthead, .heading, .side .panel, .board .rim, .controls"))
+    for at, box in boxes { expect not boxes[..at].any(other => other.overlaps(box)) }
+  }
+}
+
+test "in every season, a phone shows everything at once, also after a harvest and with a hint" {
+  set_time_limit(4m)
+  has_touch_screen = each(true, false)
+  tab = open_on_phone(has_touch_screen)
+  tab.set_reduced_motion(true)
+  chosen = List.filled_by(12, index => "{index + 1}")
+  for season in chosen + ["2027-09-30", "gentle-1", "fiendish-4294967295"] {
+    tab.visit("/?season={season}")
+    expect_all_in_view(tab)
+    tab.press_in(cell(0), "enter")
+    wait(1s)
+    tab.press("h")
+    expect tab.count(css(".calendar .past")) == 1 and tab.count(css(".prospect")) == 1
+    expect_all_in_view(tab)
+  }
+}
+
+test "the longest messages, and the notice of a damaged diary, fit on a phone too" {
+  set_time_limit(2m)
+  tab = open_on_phone(true)
+  (season, moves, button) = each(
+    ("1", "7,7,7", "Back to June"),
+    ("12", "20,24,26,10,3,30,59", "Back to September"),
+    ("12", "20,24,26,10,3,30,59,59", "Back to September"),
+  )
+  diary = "\{\"entries\":\{\"{season}\":\{\"moves\":[{moves}]},\"2\":null}}"
+  tab.store(:unsent, diary_key, diary)
+  tab.visit("/?season={season}")
+  expect tab.count(css(".notice")) == 1
+  expect_all_in_view(tab)
+  tab.press("h")
+  expect tab.is_visible(button)
+  expect_all_in_view(tab)
+}
+
+test "the month for gold shows at every size" {
+  tab = open_on_phone(false)
+  for (width, height) in screen_sizes {
+    tab.resize(width, height)
+    expect count_in_view(tab, ".par", width, height) == 1
   }
 }
