@@ -32,6 +32,7 @@ It's written in Stet, and needs Node 22.15 or later. Stet's pages are experiment
 - A finger's tap harvests only the patch that the look ahead was showing as the finger came down. If the game changes before it lifts, it only looks.
 - When a key press removes or disables what had the focus, or opens another season, the focus goes to the comb, or to the ending card if one is showing. That press harvests nothing, even if it's held. A mouse or a finger never sends the focus there.
 - A dialog or a toast that's only closed gives the focus back to where it came from, as browsers do. It goes to the comb if there's no such place.
+- At 375x667, 390x800 and 844x390, all that a season is played with shows without scrolling, and the comb is over 240 pixels wide. A short screen leaves out the season's note, and a smaller one may scroll.
 - The diary is kept where it outlasts a crash of the browser. One from an earlier release is carried over at the first save, and the old copy isn't updated after that.
 
 ## A damaged diary
@@ -83,7 +84,8 @@ The proofs stop at the rules' functions. They say nothing of how long a search t
 - Making a wild comb comes to an end. Besides the tests' sample, one run by hand grew every comb that the page's buttons can pick, and each day's up to 2100.
 - An address keeps its puzzle from one version to the next. choice.tests pins the twelve seasons and about 200 wild and daily combs, and two of those are read back from the page. A change that altered only others would get through.
 - The page shows what the rules say: the comb, its numbers, the calendar, the jars, the look ahead and the animation. On all seven shapes, a test moves the honey by the drawn arrows alone, and has to get the comb that the page shows next.
-- The mouse, touch and keys, double clicks, the Undo button, two tabs at once, and the layout on five sizes of screen.
+- The mouse, touch and keys, double clicks, the Undo button and two tabs at once. No key or tap harvests a patch that wasn't shown, and no key on any control loses the focus.
+- The layout, on six sizes of screen. The three phones are tried in the twelve seasons and three other combs, in Chromium's fonts.
 
 Nothing tests what the chimes sound like, and the page hasn't been tried with a screen reader.
 

@@ -52,31 +52,53 @@ main {
 .note { color: var(--soft-ink); }
 
 /* On a phone or an upright tablet, the comb goes between the calendar and the jars. */
-@media (max-width: 46rem), (orientation: portrait) and (max-width: 64rem) {
-  .masthead { gap: 0.25rem; padding: 0.5rem 0.6rem; }
+@media (max-width: 46rem), (max-width: 64rem) and ((orientation: portrait) or (max-height: 32rem)) {
+  .masthead { gap: 0.25rem; padding: 0.15rem 0.6rem; }
   h1 { --token-size: 1.6rem; font-size: 1.2rem; }
   .roomy-only { display: none; }
 
   /* A notice takes the title's place, so that it moves and covers nothing else. */
-  h1:has(+ [role="alert"]) { display: none; }
+  h1:has(+ :global(.notice)) { display: none; }
 
   main {
     grid-template:
       "before" auto
-      "stage" minmax(min(80vw, 26rem), 1fr)
+      "stage" minmax(min(80vw, 17.6rem), 1fr)
       "after" auto
       "controls" auto
       / minmax(0, 1fr);
+    gap: 0 0.5rem;
     max-width: 44rem;
     max-height: none;
-    padding: 0 0.6rem 0.75rem;
+    padding: 0 0.6rem 0.4rem;
   }
 
-  .side { gap: 0.4rem; padding: 0; }
-  .after { grid-template-columns: minmax(0, 1fr) minmax(0, 1fr); }
+  .stage { margin-block: -0.25rem; } /* The picture has a little empty room beyond its bees. */
+  .side { gap: 0.25rem; padding: 0; }
+  .after { grid-template-columns: minmax(0, 2fr) minmax(0, 3fr); }
 
   .heading { grid-template-columns: 1fr auto; align-items: baseline; gap: 0 0.5rem; }
   .heading h2 { order: -1; font-size: 1.25rem; }
   .kicker { font-size: 0.65rem; }
   .note { grid-column: 1 / -1; font-size: 0.8rem; line-height: 1.3; }
+}
+
+/* On a short screen, the season's note gives way. */
+@media (max-width: 46rem) and (max-height: 46rem), (max-width: 64rem) and (max-height: 32rem) {
+  .note { display: none; }
+}
+
+/* On a phone that's on its side, the comb has the full height, and the rest goes beside it. */
+@media (min-width: 40rem) and (max-width: 64rem) and (max-height: 32rem) {
+  main {
+    grid-template:
+      "stage before" auto
+      "stage after" 1fr
+      "stage controls" auto
+      / minmax(0, 1fr) minmax(22rem, 52%);
+    gap: 0.25rem 0.5rem;
+    max-width: none;
+  }
+
+  .after { align-content: stretch; }
 }

@@ -29,13 +29,22 @@ li[aria-current] small { color: inherit; }
 .past .blossom { font-weight: 400; }
 .past :global(.token) { opacity: 0.4; scale: 0.75; }
 
-@media (max-width: 46rem), (orientation: portrait) and (max-width: 64rem) {
+@media (max-width: 46rem), (max-width: 64rem) and ((orientation: portrait) or (max-height: 32rem)) {
   ol { grid-auto-flow: column; grid-auto-columns: minmax(0, 1fr); }
-  li { --token-size: 1.6rem; flex-direction: column; gap: 0; padding: 0.15rem 0 0.25rem; }
-  .month { width: auto; font-size: 0.8rem; }
+  
+  li {
+    --token-size: 1.5rem;
+    flex-direction: column;
+    gap: 0;
+    min-height: 0;
+    padding: 0.15rem 0;
+  }
+
+  .month { width: auto; font-size: 0.8rem; line-height: 1.1; }
+  .par { margin-top: 0.1rem; font-size: 0.75rem; line-height: 1.1; }
 
   /* The words are still there for a screen reader. */
-  h2, .detail, .par {
+  h2, .detail {
     position: absolute;
     width: 1px;
     overflow: hidden;

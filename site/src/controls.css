@@ -8,9 +8,19 @@
 .urgent { color: light-dark(#a52a14, #ffab98); font-weight: 600; }
 .buttons { display: flex; flex-wrap: wrap; justify-content: center; gap: 0.5rem; }
 
-@media (max-width: 46rem), (orientation: portrait) and (max-width: 64rem) {
-  .controls { gap: 0.4rem; }
-  [role="status"] { align-content: center; min-height: 3.4rem; line-height: 1.2; }
-  .news { font-size: 0.95rem; }
+@media (max-width: 46rem), (max-width: 64rem) and ((orientation: portrait) or (max-height: 32rem)) {
+  .controls { gap: 0; }
+
+  [role="status"] {
+    align-content: center;
+    min-height: clamp(2.5rem, 100dvh - 44rem, 3.4rem);
+    line-height: 1.2;
+  }
+
+  .news { font-size: 0.9rem; }
   .outlook { font-size: 0.8rem; }
+
+  /* This leaves room on one line for "Back to September". */
+  .buttons { gap: 0.35rem; }
+  button { padding-inline: 0.55rem; }
 }

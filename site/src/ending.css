@@ -23,6 +23,12 @@
 p { margin: 0; }
 .row { justify-content: center; }
 
+/* On a short screen, the card keeps clear of the calendar and the notice. */
+@media (max-width: 46rem) and (max-height: 46rem), (max-width: 64rem) and (max-height: 32rem) {
+  .ending { gap: 0.4rem; padding-block: 0.75rem 0.4rem; }
+  .ending :global(.prize) { width: 3.5rem; margin-top: -2.25rem; }
+}
+
 @media (prefers-reduced-motion: no-preference) {
   .ending { animation: settle 0.45s ease-out; }
   .ending :global(.prize) { animation: pin 0.8s cubic-bezier(0.3, 1.7, 0.5, 1); }

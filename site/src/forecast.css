@@ -13,7 +13,15 @@ p { min-height: 2lh; margin: 0.5rem 0 0; color: var(--soft-ink); text-align: cen
 @media (hover: hover) { .by-finger { display: none; } }
 @media (hover: none) { .by-mouse { display: none; } }
 
-@media (max-width: 46rem), (orientation: portrait) and (max-width: 64rem) {
-  svg { --numeral-scale: 1.6; height: min(28vw, 13rem); }
-  p { min-height: 3lh; margin-top: 0.2rem; font-size: 0.72rem; line-height: 1.2; }
+@media (max-width: 46rem), (max-width: 64rem) and ((orientation: portrait) or (max-height: 32rem)) {
+  /* The words go beside the picture, to save height. */
+  .forecast {
+    display: grid;
+    grid-template: "picture title" auto "picture words" 1fr / 8fr 7fr;
+    gap: 0 0.25rem;
+  }
+
+  .forecast > h2 { grid-area: title; font-size: 0.85rem; line-height: 1.1; }
+  svg { --numeral-scale: 1.6; grid-area: picture; align-self: center; height: min(28vmin, 13rem); }
+  p { grid-area: words; margin: 0; font-size: 0.72rem; line-height: 1.15; }
 }

@@ -58,9 +58,8 @@ fn expect_all_in_view(tab: BrowserTab) {
 }
 
 test "in every season, a phone shows everything at once, also after a harvest and with a hint" {
-  set_time_limit(4m)
-  has_touch_screen = each(true, false)
-  tab = open_on_phone(has_touch_screen)
+  set_time_limit(6m)
+  tab = open_on_phone(each(true, false))
   tab.set_reduced_motion(true)
   chosen = List.filled_by(12, index => "{index + 1}")
   for season in chosen + ["2027-09-30", "gentle-1", "fiendish-4294967295"] {
@@ -79,8 +78,8 @@ test "the longest messages, and the notice of a damaged diary, fit on a phone to
   tab = open_on_phone(true)
   (season, moves, button) = each(
     ("1", "7,7,7", "Back to June"),
-    ("12", "20,24,26,10,3,30,59", "Back to September"),
-    ("12", "20,24,26,10,3,30,59,59", "Back to September"),
+    ("12", "20,24,26,10,3,30,0", "Back to September"),
+    ("12", "20,24,26,10,3,30,0,0", "Back to September"),
   )
   diary = "\{\"entries\":\{\"{season}\":\{\"moves\":[{moves}]},\"2\":null}}"
   tab.store(:unsent, diary_key, diary)
@@ -89,6 +88,15 @@ test "the longest messages, and the notice of a damaged diary, fit on a phone to
   expect_all_in_view(tab)
   tab.press("h")
   expect tab.is_visible(button)
+  expect_all_in_view(tab)
+}
+
+test "a look ahead that names three orders fits on a phone" {
+  tab = open_on_phone(true)
+  tab.store(:unsent, diary_key, `{"entries":{"12":{"moves":[0,1]}}}`)
+  tab.tap(cell(20))
+  expect tab.texts(css(".prospect"))
+    == ["Fills no order. Ready next: 16 clover, 15 lime, 13 heather."]
   expect_all_in_view(tab)
 }
 

@@ -54,12 +54,12 @@ text { fill: var(--honey-ink); font: 700 21px var(--font-sans); text-anchor: mid
 .filled .emblem { fill: var(--honey-deep); opacity: 1; }
 .filled text { fill: #33200d; }
 
-@media (max-width: 46rem), (orientation: portrait) and (max-width: 64rem) {
+@media (max-width: 46rem), (max-width: 64rem) and ((orientation: portrait) or (max-height: 32rem)) {
   .orders { display: grid; grid-template-rows: auto 1fr; align-items: center; }
-  ul { --jar-height: min(15vw, 6rem); }
+  ul { --jar-height: min(13vmin, 6rem); }
 
   strong {
-    font-size: min(0.85rem, 6.4cqi);
+    font-size: min(0.85rem, 7cqi);
     text-align: center;
     white-space: normal;
     word-spacing: 100vw;
