@@ -61,7 +61,7 @@ These are proved, for every comb and every call that returns:
 | An order counts as ready just when some harvest would fill it now. The first harvest that fits an order is the one that fills it. | `Game.ready_orders`, `Game.month_filled`, `Game.fills_order` |
 | A game that's put in the diary comes back just as it was. Saved moves give a fresh game only if the rules refuse them. | `reloads_as_saved`, `Diary.game` |
 | Salvaging keeps each season's best result among the entries that were read, and makes up no entry. A sound diary is read as it is. | `Diary.of`, `Diary.read` |
-| Saving never loses or worsens a best result, and only a win sets one. Every other season's moves and result are left alone. | the claim on `Diary`, `Diary.record` |
+| Saving never loses or worsens a best result that was read, and only a win sets one. Every other season's moves and result are left alone. | the claim on `Diary`, `Diary.record` |
 | Nothing on the page writes to the browser's storage, apart from saving a game and the sound's switch. | the claim in app.stet |
 | From any game, the search finds a way to win if there is one, and no way is shorter. | `shortest_finish` |
 | Every season has a solution, and a win earns gold just when it can't be done in fewer harvests. | the claims on `Season`, `gold_is_fewest` |

@@ -47,7 +47,11 @@ fn readable_entries(text: Str) -> List<(Text, Entry)>? {
 // If a season has several entries, it gets the one with the best result.
 fn Diary.of(entries: [(Text, Entry)]) -> Diary {
   // No result is lost or made worse, and no entry is lost or made up.
-  claim every (name, entry) in entries { result.does_as_well_as(name, entry) }
+  claim every (name, entry) in entries {
+    result.entries.has(name)
+      and if entry.best is some(was) { result.best(name) is some(now) and now <= was }
+  }
+
   claim every name, kept in result.entries { entries.has((name, kept)) }
 
   var diary = Diary()
