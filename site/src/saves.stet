@@ -32,11 +32,10 @@ fn find_damage() -> List<Damage> {
   var found = List<Damage>()
   for area in [StorageArea.unsent, StorageArea.local] {
     text = Storage.get(area, diary_key) else continue
-    if not is_all_readable(text, play.choice.name(), play.season.puzzle) {
-      found.push(Damage { area, text })
-    }
+    if is_all_readable(text, play.choice.name(), play.season.puzzle) { break }
+    found.push(Damage { area, text })
 
-    // This is the diary in use, so an earlier one doesn't matter.
+    // The earlier diary only matters if this is no diary at all.
     if Diary.read(text) is not none { break }
   }
 
