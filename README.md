@@ -62,7 +62,7 @@ These are proved, for every comb and every call that returns:
 | A game that's put in the diary comes back just as it was. Saved moves give a fresh game only if the rules refuse them. | `reloads_as_saved`, `Diary.game` |
 | Salvaging keeps each season's best result among the entries that were read, and makes up no entry. A sound diary is read as it is. | `Diary.of`, `Diary.read` |
 | Saving never loses or worsens a best result that was read, and only a win sets one. Every other season's moves and result are left alone. | the claim on `Diary`, `Diary.record` |
-| Nothing on the page writes to the browser's storage, apart from saving a game and the sound's switch. | the claim in app.stet |
+| None of the page's own code writes to the browser's storage, apart from saving a game and the sound's switch. | the claim in app.stet |
 | From any game, the search finds a way to win if there is one, and no way is shorter. | `shortest_finish` |
 | Every season has a solution, and a win earns gold just when it can't be done in fewer harvests. | the claims on `Season`, `gold_is_fewest` |
 | A hinted harvest begins a shortest way to win. A hint says "The orders can't all be filled from here" just when that's so, and goes back no further than it must. | `hint_for`, `Season.advise` |
@@ -75,16 +75,16 @@ Two things rest on a check, and it's proved that the check can't be skipped:
 - The twelve chosen seasons' solutions are written by hand. The build replays each, searches for a shorter one, and stops if either goes wrong.
 - Whenever a frame is made, it's checked that every cell is on one path, and that each step along a path goes to a touching cell that's no further from the center.
 
-The proofs stop at the rules' functions. They say nothing of how long a search takes. These are only tested:
+Apart from that one claim about storage, the proofs stop at the rules' functions. They say nothing of how long a search takes. These are only tested:
 
 - The page hands those functions the right season, game and name, and the diary survives the browser's storage. The tests check where it's saved, and a real crash has only been tried by hand.
-- Those two writers lose no result. A test presses every control and shortcut, and reads the diary back after each.
+- Saving a game changes the stored diary only by `Diary.record`, and the sound's switch leaves it alone. A test presses every control and shortcut, and reads the diary back after each.
 - Picking the readable entries out of damaged text, telling the player, and keeping that text.
 - Each of the seven shapes fills its hexagon, with one cell in each place.
 - Making a wild comb comes to an end. Besides the tests' sample, one run by hand grew every comb that the page's buttons can pick, and each day's up to 2100.
 - An address keeps its puzzle from one version to the next. choice.tests pins the twelve seasons and about 200 wild and daily combs, and two of those are read back from the page. A change that altered only others would get through.
 - The page shows what the rules say: the comb, its numbers, the calendar, the jars, the look ahead and the animation. On all seven shapes, a test moves the honey by the drawn arrows alone, and has to get the comb that the page shows next.
-- The mouse, touch and keys, double clicks, the Undo button and two tabs at once. No key or tap harvests a patch that wasn't shown, and no key on any control loses the focus.
+- The mouse, touch and keys, double clicks, the Undo button and two tabs at once. That includes where the focus goes, and that no key or tap harvests a patch that wasn't shown.
 - The layout, on six sizes of screen. The three phones are tried in the twelve seasons and three other combs, in Chromium's fonts.
 
 Nothing tests what the chimes sound like, and the page hasn't been tried with a screen reader.
@@ -107,3 +107,5 @@ The page uses Stet's look, icons, dialogs, toasts and shortcuts. It leaves out t
 - extra/undo keeps its history in memory. Here the saved list of moves is the history, so Undo still works after a reload.
 - widgets/list_keys moves along a row or a column, and the comb's keys have to move over hexagons.
 - widgets/tooltips would cover the cells that you're comparing, so the look ahead has a panel of its own.
+
+The notice of a damaged diary is in the page's top bar and isn't a toast, since it stays until the next save and a toast would cover a phone's buttons.
