@@ -4,7 +4,7 @@ A puzzle in a web page. You keep bees, and have one short season to fill orders 
 
 Click a patch of the comb to harvest it. The bees slide the rest inward along the arrows, and fill the gaps with the calendar's next blossom. Use that to merge scattered patches until one is exactly the size of an order. Point at a patch to see first what it would leave. On a touch screen, one tap looks and a second harvests. The arrow keys and Enter work too.
 
-There are twelve chosen seasons, a comb of the day, and wild combs in three grades. Each has an address that you can send to a friend. Undo and hints are free, and your games are saved in the browser.
+There are twelve chosen seasons, a comb of the day, and wild combs in three grades. Each has an address that you can send to a friend. Hints come in steps, and a win without one earns a star. Your games are saved in the browser.
 
     stet run --watch    # serves it at http://127.0.0.1:8080
     stet test           # runs the tests, some of them in Chromium
@@ -24,6 +24,32 @@ It's written in Stet, and needs Node 22.15 or later. Stet's pages are experiment
 - One harvest has to fill a whole order. Amounts don't add up over several, and a harvest that fits no open order only costs its month.
 - The queen's cell in the center holds no honey, and patches don't join across it.
 
+## Hints and stars
+
+These must always hold:
+
+- Only a win made before that season's first hint earns a star, whatever is done on the page, in any tab. An earned star is never lost or made worse.
+- Every step of a hint is true, and only the third points to a patch.
+- Until a hint is taken, the page never says which harvest to make, or which one lost the game.
+
+The rest of the rules:
+
+- Where there's still a way, each press of Hint or H shows the next of three steps: whether gold is still possible or which harvest lost it, the next order that a shortest way fills and when, and that way's first patch. Where there's none, the one step offers to go back.
+- A press after the last step changes nothing, and a double click or a held key is one press. Any change to the game or the season, or a reload, takes the hint or the warning away, and the steps begin again.
+- Each step that's shown is one hint. Every season, daily and wild too, has its own saved count, which nothing on the page lowers, and a winning card gives it unless it's zero. Undo, the look ahead and the status are free.
+- A win while the count is zero earns a star, blue or gold as for rosettes. A season keeps its best star apart from its best rosette, and that's the star that the list and any winning card show.
+- If the season has had no hint and has no gold star, a press first only warns. That isn't counted.
+
+Limits:
+
+- An older diary keeps its games and rosettes, with no stars and counts of zero. So its wins have no star until they're won again, and hints that were taken before this release don't stand in the way of one.
+
+## The comb and its card
+
+- Each path is drawn as one unbroken track, from its bee to a marked inner end, with its arrows.
+- A season in which no patch fits an order opens with "Nothing fits yet. Harvest to merge patches."
+- "See the comb" or Escape puts the ending card away. It returns after a reload, or when the game next ends.
+
 ## Where the brief was silent
 
 - Filling every order earns a blue rosette, or a gold one for the fewest harvests possible. Each calendar has one month more than that.
@@ -37,7 +63,7 @@ It's written in Stet, and needs Node 22.15 or later. Stet's pages are experiment
 
 ## A damaged diary
 
-- An entry that can't be read costs only its own season's game and result. If a season has two entries, the one with the better result is kept.
+- An entry that can't be read costs only its own season's game, rosette, star and count of hints. If a season has two entries, it keeps the game and rosette of the one with the better result, the better star and the higher count.
 - If an entry can be read but the rules refuse its moves, it costs only the game. That's found when its season is opened.
 - Text that isn't JSON, or has no object of entries, is no diary at all. The page then goes back to an earlier release's diary, or else starts an empty one.
 - In each case the top of the page says "Some of your saved play couldn’t be read.", until a save mends the diary. If it's a save that first meets the damage, a toast says so until it's dismissed.
