@@ -19,6 +19,17 @@ test "the first screen shows the comb, its patches' sizes, the calendar and the 
   expect status(tab)[1] == "2 orders to fill in 4 months."
 }
 
+test "a season opens by asking for a patch that fits only if one does" {
+  set_time_limit(2m)
+  tab = open_tab("/?season=1")
+  expect status(tab)[0] == "Harvest a patch that’s exactly the size of an order."
+  for season in List.filled_by(11, index => "{index + 2}") + ["2027-03-01", "gentle-1"] {
+    tab.visit("/?season={season}")
+    expect tab.count(css(".board .fits")) == 0
+    expect status(tab)[0] == "Nothing fits yet. Harvest to merge patches."
+  }
+}
+
 test "a harvest takes the patch, packs the rest inward and refills with the marked blossom" {
   tab = open_tab("/")
   expect tab.texts(css(".calendar [aria-current] .blossom")) == ["Lime"]

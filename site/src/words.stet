@@ -13,10 +13,15 @@ pub fn month_name(puzzle: Puzzle, month: Size) -> Str {
 
 // What the latest harvest did.
 pub fn news(game: Game) -> Text {
-  latest = game.harvests.last() else return "Harvest a patch that’s exactly the size of an order."
+  latest = game.harvests.last() else return opening(game)
   taken = latest.batch.label()
   if game.fills_order(game.harvests.size - 1) { return "{taken} fills an order!" }
   "{taken} fits no open order, so the bees keep it."
+}
+
+fn opening(game: Game) -> Text {
+  if game.ready_orders().is_empty() { return "Nothing fits yet. Harvest to merge patches." }
+  "Harvest a patch that’s exactly the size of an order."
 }
 
 // How the orders stand against the calendar.
