@@ -1,4 +1,5 @@
-// What's kept between visits: the moves in each season that's been tried, and the best result.
+// What's kept between visits: the moves in each season that's been tried, its best results, and how
+// many hints it has had.
 import json { Json }
 import ./almanac { chapters }
 import ./choice { ChapterIndex, Choice }
@@ -6,11 +7,19 @@ import ./frame { Cell }
 import ./game { Game, Puzzle, moves_settle_game, replay }
 import ./season { Season }
 
-// `best` is the fewest harvests in which the player has filled every order.
-pub data Entry { moves: List<Cell> = [], best: Size? = none }
+// `best` is the fewest harvests in which the player has filled every order, and `unaided` is the
+// fewest before any hint. `hints` is none, and so isn't written, until there has been one.
+pub data Entry {
+  moves: List<Cell> = [],
+  best: Size? = none,
+  unaided: Size? = none,
+  hints: Size? = none,
+}
+
 Entry is Json
 
-// The entries are private, so that other modules change them only through `record`.
+// The entries are private, so that other modules change them only through `record` and
+// `count_hint`.
 pub type Diary { entries: Map<Text, Entry> = Map() }
   // A result that has been earned is never lost or made worse, in any season.
   claim every method {
@@ -18,6 +27,22 @@ pub type Diary { entries: Map<Text, Entry> = Map() }
       if old @best(season) is some(was) { @best(season) is some(now) and now <= was }
     }
   }
+  // Nor is a star, and no count of hints goes down.
+  claim every method {
+    every season: Text {
+      is_as_good(@unaided(season), old @unaided(season)) and @hints(season) >= old @hints(season)
+    }
+  }
+  // Once a season has had a hint, nothing earns it a star or a better one.
+  claim every method {
+    every season: Text {
+      if old @hints(season) > 0 { @unaided(season) == old @unaided(season) }
+    }
+  }
+
+spec fn is_as_good(harvests: Size?, other: Size?) -> Bool {
+  if other is some(theirs) { harvests is some(ours) and ours <= theirs }
+}
 
 pub Diary is Json
 
@@ -44,27 +69,49 @@ fn readable_entries(text: Str) -> List<(Text, Entry)>? {
   })
 }
 
-// If a season has several entries, it gets the one with the best result.
+// If a season has several entries, it gets the game of the one with the best result, the best star
+// and the highest count.
 fn Diary.of(entries: [(Text, Entry)]) -> Diary {
-  // No result is lost or made worse, and no entry is lost or made up.
+  // No entry is lost, no result or star is lost or made worse, and no count is lowered.
   claim every (name, entry) in entries {
     result.entries.has(name)
-      and if entry.best is some(was) { result.best(name) is some(now) and now <= was }
+      and is_as_good(result.best(name), entry.best)
+      and is_as_good(result.unaided(name), entry.unaided)
+      and result.hints(name) >= (entry.hints else 0)
   }
 
-  claim every name, kept in result.entries { entries.has((name, kept)) }
+  // Nothing is made up.
+  claim every name, kept in result.entries {
+    (any (its, entry) in entries {
+      its == name and entry.moves == kept.moves and entry.best == kept.best
+    })
+      and (any (its, entry) in entries { its == name and entry.unaided == kept.unaided })
+      and (any (its, entry) in entries { its == name and entry.hints == kept.hints })
+  }
 
   var diary = Diary()
   for (name, entry) in entries {
-    if not diary.does_as_well_as(name, entry) { diary.entries[name] = entry }
+    diary.entries[name] = if diary.entries.get(name) is some(kept) {
+      kept.merged(entry)
+    } else {
+      entry
+    }
   }
 
   diary
 }
 
-fn Diary.does_as_well_as(self, name: Str, entry: Entry) -> Bool {
-  @entries.has(name)
-    and (entry.best is not some(best) or (@best(name) is some(kept) and kept <= best))
+fn Entry.merged(self, other: Entry) -> Entry {
+  Entry {
+    ..if beats(other.best, @best) { other } else { self },
+    unaided: if beats(other.unaided, @unaided) { other.unaided } else { @unaided },
+    hints: if (other.hints else 0) > (@hints else 0) { other.hints } else { @hints },
+  }
+}
+
+// Any win beats none, and one with fewer harvests beats one with more.
+fn beats(harvests: Size?, other: Size?) -> Bool {
+  harvests is some(ours) and (other is not some(theirs) or ours < theirs)
 }
 
 // Whether every entry in this text can be read, and the rules allow the moves in this season's.
@@ -93,6 +140,8 @@ pub fn Diary.game(self, name: Str, puzzle: Puzzle) -> Game {
 }
 
 pub fn Diary.best(self, name: Str) -> Size? { @entries.get(name)?.best }
+pub fn Diary.unaided(self, name: Str) -> Size? { @entries.get(name)?.unaided }
+pub fn Diary.hints(self, name: Str) -> Size { @entries.get(name)?.hints else 0 }
 
 pub fn Diary.record(edit self, name: Str, game: Game) {
   // Only a win sets a result.
@@ -102,6 +151,15 @@ pub fn Diary.record(edit self, name: Str, game: Game) {
     @best(name) == old @best(name)
   }
 
+  // Only a win before the season's first hint sets a star, and each such win counts for one.
+  claim if game.is_won() and old @hints(name) == 0 {
+    @unaided(name) == min(game.harvests.size, old @unaided(name) else game.harvests.size)
+  } else {
+    @unaided(name) == old @unaided(name)
+  }
+
+  claim @hints(name) == old @hints(name)
+
   // This game's moves are saved, and every other season's moves and result are left alone.
   claim @saved_moves(name) == game.moves()
   claim every other: Text {
@@ -110,9 +168,28 @@ pub fn Diary.record(edit self, name: Str, game: Game) {
 
   claim every other: Text { other == name or @best(other) == old @best(other) }
 
-  var best = @best(name)
-  if game.is_won() { best = min(game.harvests.size, best else game.harvests.size) }
-  @entries[name] = Entry { moves: game.moves(), best }
+  edit entry = @entries.get_or_insert(name, Entry {})
+  entry.moves = game.moves()
+  if not game.is_won() { return }
+  harvests = game.harvests.size
+  if beats(harvests, entry.best) { entry.best = harvests }
+  if (entry.hints else 0) == 0 and beats(harvests, entry.unaided) { entry.unaided = harvests }
+}
+
+// Like any save, this drops the season's moves if the rules refuse them.
+pub fn Diary.count_hint(edit self, name: Str, puzzle: Puzzle) {
+  spec moves = old @saved_moves(name)
+  claim @hints(name) == old @hints(name) + 1
+  claim @best(name) == old @best(name) and @unaided(name) == old @unaided(name)
+  claim @saved_moves(name) == if puzzle.allows(moves) { moves } else { [] }
+  claim every other: Text {
+    other == name or identical(@entries.get(other), (old @entries).get(other))
+  }
+
+  game = @game(name, puzzle)
+  edit entry = @entries.get_or_insert(name, Entry {})
+  entry.moves = game.moves()
+  entry.hints = (entry.hints else 0) + 1
 }
 
 // A game that has been saved comes back just as it was. Nothing calls this: it's here to be proved.
@@ -125,9 +202,10 @@ pub fn reloads_as_saved(take diary: Diary, name: Str, game: Game) -> ProofOnly<B
   proof_only(identical(loaded, game))
 }
 
-pub table Rosette | title: Str {
-  blue            | "Blue rosette"
-  gold            | "Gold rosette"
+// A star comes in the same two colors.
+pub table Rosette | title: Str     | star_title: Str {
+  blue            | "Blue rosette" | "Blue star"
+  gold            | "Gold rosette" | "Gold star"
 }
 
 pub fn rosette_for(harvests: Size, par: Size) -> Rosette {
@@ -143,6 +221,13 @@ pub proof fn gold_is_fewest(season: Season, game: Game) {
 
 pub fn Diary.chapter_rosette(self, index: ChapterIndex) -> Rosette? {
   rosette_for(try @best(Choice.chapter(index).name()), chapters[index].season.par())
+}
+
+pub fn Diary.star(self, name: Str, par: Size) -> Rosette? {
+  claim (result is none) == (@unaided(name) is none)
+  claim (result == :gold) == (@unaided(name) is some(harvests) and harvests <= par)
+
+  rosette_for(try @unaided(name), par)
 }
 
 // The first chapter without a rosette, looking from `from` onward and then from the start.

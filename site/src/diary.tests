@@ -16,6 +16,25 @@ test "a rosette turns from blue to gold, and outlasts a worse game" {
   expect diary.chapter_rosette(0) == :gold and diary.chapter_rosette(1) is none
 }
 
+test "a star turns from blue to gold, but only before the season's first hint" {
+  var diary = Diary {}
+  diary.record("1", played([9, 17]))
+  expect diary.star("1", 3) is none
+  diary.record("1", played([9, 17, 7, 0]))
+  expect diary.star("1", 3) == :blue
+
+  var hinted = copy diary
+  hinted.count_hint("1", first_puzzle())
+  hinted.record("1", played([9, 17, 0]))
+  expect hinted.star("1", 3) == :blue and hinted.chapter_rosette(0) == :gold
+  expect hinted.hints("1") == 1
+
+  diary.count_hint("2", chapters[1].season.puzzle)
+  diary.record("1", played([9, 17, 0]))
+  diary.record("1", played([9, 17, 7, 0]))
+  expect diary.star("1", 3) == :gold and diary.hints("1") == 0
+}
+
 test "saved moves that the rules refuse give a fresh game" {
   var diary = Diary {}
   diary.entries["1"] = Entry { moves: [9, 400] }
@@ -37,6 +56,18 @@ test "a repeated name costs no result" {
   expect read_back(`{"entries":{"1":{"best":3},"1":{"best":4},"1":{}}}`) == gold
   expect read_back(`{"entries":{"1":{},"1":{"best":4},"1":{"best":3}}}`) == gold
   expect read_back(`{"entries":{"1":{"best":3}},"entries":{},"entries":5}`) == gold
+}
+
+test "of a season's two entries, the better star and the higher count are kept" {
+  var entries: List<Text> = [
+    `"1":{"moves":[9],"best":3,"hints":1}`,
+    `"1":{"moves":[7],"best":4,"unaided":4}`,
+    `"1":{"best":5,"unaided":5,"hints":6}`,
+  ]
+  entries.swap(0, each(0..3))
+  entries.swap(1, each(1..3))
+  expect read_back("\{\"entries\":\{{entries.join(",")}}}")
+    == `{"entries":{"1":{"moves":[9],"best":3,"unaided":4,"hints":6}}}`
 }
 
 type Written = sound(Entry) | anything(json.Sample)

@@ -89,7 +89,7 @@ test "a win is saved in the one area of storage that outlasts a crash" {
   tab = open_tab("/")
   harvest(tab, [9, 17, 0])
   expect tab.stored(:unsent, "a-year-of-honey.diary")
-    == `{"entries":{"1":{"moves":[9,17,0],"best":3}}}`
+    == `{"entries":{"1":{"moves":[9,17,0],"best":3,"unaided":3}}}`
 }
 
 // choice.tests pins the same combs, but only a page test runs the JavaScript that players get.
