@@ -23,7 +23,7 @@ pub view Controls() {
 
 view Status() {
   live lines = if hints.hint is some(hint) {
-    hint.lines(play.game)
+    hint.lines(:third, play.game)
   } else {
     (words.news(play.game), words.outlook(play.game))
   }

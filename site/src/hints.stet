@@ -8,7 +8,7 @@ import ./play
 var given: (Game, Hint)? = none
 pub live hint: Hint? = if @given is some((game, hint)) and game == play.game { hint } else { none }
 
-pub live patch: List<Cell> = if @hint is some(:harvest(cell, _)) {
+pub live patch: List<Cell> = if @hint is some(hint) and hint.cell(:third) is some(cell) {
   play.game.comb.patch_at(cell)
 } else {
   []
