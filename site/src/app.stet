@@ -23,9 +23,9 @@ import ./saves
 
 const config = site.Config { base: "./" }
 
-// Nothing on the page can replace or erase the diary. It's written only by saving a game, and
-// `Diary.record` never loses a result.
-claim never uses Storage.set except [saves.record, sound.toggle]
+// Nothing on the page can replace or erase the diary. It's written only by saving a game or
+// counting a hint, and by the claims on Diary neither loses a result or lowers a count.
+claim never uses Storage.set except [saves.record, saves.count_hint, sound.toggle]
 
 type Overlay = picker | help
 
@@ -47,7 +47,10 @@ view Page() {
     class="page"
     on.keydown={
       focus.note_key()
-      if @listener.press(event, commands.all) is some(command) { run(command) }
+      command = @listener.press(event, commands.all) else return
+
+      // Each hint is counted, so a held key takes only one.
+      if not (command == :hint and event.repeat) { run(command) }
     }
     on.keyup={focus.note_key()}
   >

@@ -94,7 +94,7 @@ test "the shortcuts undo, start over, hint and open the dialogs, but not from in
   tab.press("r")
   tab.press("u")
   expect status(tab)[1] == "2 orders to fill in 4 months."
-  tab.press("h")
+  for _ in 0..4 { tab.press("h") }
   expect tab.count(css(".dashed")) == 1
   tab.press("s")
   expect tab.is_visible("Choose a season")

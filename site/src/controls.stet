@@ -22,11 +22,7 @@ pub view Controls() {
 }
 
 view Status() {
-  live lines = if hints.hint is some(hint) {
-    hint.lines(:third, play.game)
-  } else {
-    (words.news(play.game), words.outlook(play.game))
-  }
+  live lines = hints.lines else (words.news(play.game), words.outlook(play.game))
 
   <div role="status">
     <p class="news">{@lines.0}</p>
@@ -34,15 +30,16 @@ view Status() {
   </div>
 }
 
-// It's one button in both of its jobs, so that it keeps the focus. The second click of a double
-// click is ignored, or it would take back harvests before the hint had been read.
+// It's one button in both of its jobs, so that it keeps the focus. A double click or a held
+// Enter is one press, or it would go on before the warning or the hint had been read.
 view HintButton() {
   <button
-    class.primary={hints.hint is some(:go_back(_))}
+    class.primary={hints.way_back is not none}
     disabled={play.game.is_won()}
     on.click={if event.click_count < 2 { hints.follow_or_ask() }}
+    on.keydown={if event.repeat and event.key == "Enter" { event.prevent_default() }}
   >
-    if hints.hint is some(:go_back(kept)) {
+    if hints.way_back is some(kept) {
       "Back to {words.month_name(play.game.puzzle, kept)}"
     } else {
       <Icon name={icons.lightbulb}/>"Hint"

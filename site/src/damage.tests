@@ -113,3 +113,13 @@ test "whatever is wrong with an entry, and wherever it is, the rest is kept and 
     expect tab.stored(:unsent, diary_key) is some(saved) and json.equals(saved, mended)
   }
 }
+
+test "a hint's save keeps the damaged text and mends the diary, as any save does" {
+  text = `{"entries":{"1":{"moves":[400],"best":3,"unaided":4,"hints":2},"3":null}}`
+  tab = open_with(text)
+  expect tab.is_visible(notice)
+  tab.press("h")
+  expect not tab.is_visible(notice) and tab.stored(:unsent, unread_key) == text
+  expect tab.stored(:unsent, diary_key)
+    == `{"entries":{"1":{"moves":[],"best":3,"unaided":4,"hints":3}}}`
+}

@@ -230,6 +230,11 @@ pub fn Diary.star(self, name: Str, par: Size) -> Rosette? {
   rosette_for(try @unaided(name), par)
 }
 
+// Whether a hint now would cost a star that could still be earned.
+pub fn Diary.has_star_at_stake(self, name: Str, par: Size) -> Bool {
+  @hints(name) == 0 and @star(name, par) != :gold
+}
+
 // The first chapter without a rosette, looking from `from` onward and then from the start.
 pub fn Diary.next_chapter(self, from: Size) -> Choice? {
   for step in 0..chapters.size {

@@ -1,5 +1,6 @@
 // Steps and questions that the page's tests share.
 import test_tabs { BrowserTab, css, wait }
+import ./diary { Diary }
 
 pub const diary_key = "a-year-of-honey.diary"
 
@@ -16,6 +17,15 @@ pub fn harvest(tab: BrowserTab, cells: [Int]) {
 }
 
 pub fn status(tab: BrowserTab) -> List<Text> { tab.texts(css(".controls [role=status] p")) }
+
+pub const warning: List<Text> = [
+  "A hint ends this season’s chance of a star.",
+  "Press Hint again to take one.",
+]
+
+pub fn saved_diary(tab: BrowserTab) -> Diary {
+  Diary.read(tab.stored(:unsent, diary_key) else "") else Diary()
+}
 
 // The honey that's drawn under each cell's button, as letters in the order of the cells.
 pub fn drawn_honey(tab: BrowserTab, picture: Str = ".board") -> Text {
@@ -48,10 +58,10 @@ pub fn rosettes(tab: BrowserTab) -> List<Text> {
 }
 
 // Between them, these show every control on the page. Each has the season that's open, its moves,
-// and any key that's pressed next.
-pub table Scene | season: Str  | moves: Str   | key: Str {
+// and any keys that are pressed next.
+pub table Scene | season: Str  | moves: Str   | keys: Str {
   begun         | "1"          | "9"          | ""
-  dead_end      | "1"          | "9,10,10"    | "h"
+  dead_end      | "1"          | "9,10,10"    | "h h"
   lost          | "1"          | "9,10,10,10" | ""
   won_blue      | "1"          | "9,17,7,0"   | ""
   won_wild      | "gentle-1"   | "1,3,0,0"    | ""
@@ -66,7 +76,7 @@ pub fn show(tab: BrowserTab, scene: Scene, others: Str) {
   entry = "\"{scene.season}\":\{\"moves\":[{scene.moves}],\"best\":3}"
   tab.store(:unsent, diary_key, "\{\"entries\":\{{entry},{others}}}")
   tab.visit("/?season={scene.season}")
-  if not scene.key.is_empty() { tab.press(scene.key) }
+  for key in scene.keys.words() { tab.press(key) }
 }
 
 // Calls `act` once for each control that Tab stops at, with the scene shown afresh and the focus on

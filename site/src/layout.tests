@@ -67,7 +67,7 @@ test "in every season, a phone shows everything at once, also after a harvest an
     expect_all_in_view(tab)
     tab.press_in(cell(0), "enter")
     wait(1s)
-    tab.press("h")
+    for _ in 0..4 { tab.press("h") }
     expect tab.count(css(".calendar .past")) == 1 and tab.count(css(".prospect")) == 1
     expect_all_in_view(tab)
   }
@@ -86,7 +86,7 @@ test "the longest messages, and the notice of a damaged diary, fit on a phone to
   tab.visit("/?season={season}")
   expect tab.count(css(".notice")) == 1
   expect_all_in_view(tab)
-  tab.press("h")
+  for _ in 0..2 { tab.press("h") }
   expect tab.is_visible(button)
   expect_all_in_view(tab)
 }

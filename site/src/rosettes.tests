@@ -1,8 +1,7 @@
 // A result that has been earned is never lost, whatever is done on the page.
 import test_tabs { BrowserTab, css, open_tab, wait }
 import ./commands
-import ./diary { Diary }
-import ./helpers { Scene, at_each_control, diary_key, harvest, rosettes, show }
+import ./helpers { Scene, at_each_control, harvest, rosettes, saved_diary, show }
 
 with test_tabs
 
@@ -11,7 +10,7 @@ const earned =
 
 fn expect_results_kept(tab: BrowserTab, scene: Scene) {
   wait(3s)
-  saved = Diary.read(tab.stored(:unsent, diary_key) else "") else Diary()
+  saved = saved_diary(tab)
   expect saved.best(scene.season) == 3 and saved.best("2") == 4 and saved.best("12") == 8
   expect saved.best("2027-02-01") == 5 and saved.best("tricky-7") == 6
 }

@@ -44,16 +44,30 @@ fn find_damage() -> List<Damage> {
 
 // Saves the open season's game.
 pub fn record(game: Game) {
+  keep_damaged_text()
+  name = play.choice.name()
+  @saved.change(it => it.record(name, game))
+  @damage = find_damage()
+}
+
+// Adds one to the open season's count of hints.
+pub fn count_hint() {
+  keep_damaged_text()
+  (name, puzzle) = (play.choice.name(), copy play.season.puzzle)
+  @saved.change(it => it.count_hint(name, puzzle))
+  @damage = find_damage()
+}
+
+// Takes in any save by another tab that this one didn't hear of.
+pub fn catch_up() { @saved.read_again() }
+
+fn keep_damaged_text() {
   for found in find_damage() {
     // A frozen tab misses other tabs' writes, and this save mends the damage before the notice
     // shows.
     if not @damage.has(found) { toasts.show(notice, kind: :warning, duration: 0s) }
     _ = Storage.set(found.area, "{diary_key}.unread", found.text)
   }
-
-  name = play.choice.name()
-  @saved.change(it => it.record(name, game))
-  @damage = find_damage()
 }
 
 pub view Notice() {
