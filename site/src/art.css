@@ -18,8 +18,9 @@
 .wings { fill: #fff; fill-opacity: 0.8; stroke: #33200d; stroke-width: 0.7; }
 .crown { fill: #e59a14; stroke: #33200d; stroke-width: 1; stroke-linejoin: round; }
 
-.prize.gold { fill: #f2b21b; --ribbons: #c7820c; }
-.prize.blue { fill: #4c86d0; --ribbons: #2f5fa3; }
+.prize.gold, .star.gold { fill: #f2b21b; --ribbons: #c7820c; }
+.prize.blue, .star.blue { fill: #4c86d0; --ribbons: #2f5fa3; }
+.star { stroke: var(--ribbons); stroke-width: 3; stroke-linejoin: round; }
 .ribbons { fill: var(--ribbons); }
 .face { fill: #fffaf0; stroke: var(--ribbons); stroke-width: 1.5; }
 

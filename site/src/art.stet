@@ -94,3 +94,9 @@ pub view Prize(rosette: Rosette) {
     <g transform="rotate(-90) scale(0.85) translate(-1.5 0)"><Bee/></g>
   </svg>
 }
+
+pub view Star(color: Rosette) {
+  <svg class="star {color.name}" viewBox="-24 -25 48 47" role="img" aria-label={color.star_title}>
+    <path d="M 0 -22 L 6.2 -8.5 L 20.9 -6.8 L 10 3.2 L 12.9 17.8 L 0 10.5 L -12.9 17.8 L -10 3.2 L -20.9 -6.8 L -6.2 -8.5 Z"/>
+  </svg>
+}

@@ -13,25 +13,31 @@
   text-align: center;
 }
 
-.ending :global(.prize) {
-  width: 5.5rem;
+.awards {
+  display: flex;
+  align-items: start;
+  gap: 0.25rem;
   margin-top: -4rem;
   filter: drop-shadow(0 3px 3px #1c0e0066);
 }
 
+.awards > :global(svg) { width: 5.5rem; }
+
 .ending h2 { margin: 0; font-size: 1.7rem; line-height: 1.1; }
 p { margin: 0; }
+.hints { white-space: nowrap; }
 .row { justify-content: center; }
 
 /* On a short screen, the card keeps clear of the calendar and the notice. */
 @media (max-width: 46rem) and (max-height: 46rem), (max-width: 64rem) and (max-height: 32rem) {
   .ending { gap: 0.4rem; padding-block: 0.75rem 0.4rem; }
-  .ending :global(.prize) { width: 3.5rem; margin-top: -2.25rem; }
+  .awards { margin-top: -2.25rem; }
+  .awards > :global(svg) { width: 3.5rem; }
 }
 
 @media (prefers-reduced-motion: no-preference) {
   .ending { animation: settle 0.45s ease-out; }
-  .ending :global(.prize) { animation: pin 0.8s cubic-bezier(0.3, 1.7, 0.5, 1); }
+  .awards > :global(svg) { animation: pin 0.8s cubic-bezier(0.3, 1.7, 0.5, 1); }
 }
 
 @keyframes settle { from { opacity: 0; scale: 0.9; } }

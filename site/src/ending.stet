@@ -17,9 +17,14 @@ pub view Ending(on.browse) {
 view Won(on.browse) {
   live harvests = play.game.harvests.size
   live rosette = rosette_for(@harvests, play.season.par())
+  live star = saves.diary.star(play.choice.name(), play.season.par())
+  live hints = saves.diary.hints(play.choice.name())
   live is_year_done = play.choice is :chapter(_) and saves.diary.next_chapter(0) is none
 
-  <art.Prize rosette={@rosette}/>
+  <div class="awards">
+    <art.Prize rosette={@rosette}/>
+    if @star is some(color) { <art.Star color={color}/> }
+  </div>
   <h2 id="ending-title">
     if @is_year_done { "A whole year of honey!" } else { "{@rosette.title}!" }
   </h2>
@@ -28,6 +33,9 @@ view Won(on.browse) {
     match @rosette {
       :gold => "It can’t be done in fewer."
       :blue => "Do it in {play.season.par()} for gold."
+    }
+    if @hints > 0 {
+      " " <span class="hints">"With {@hints.with_noun("hint", "hints")}."</span>
     }
   </p>
   <div class="row">

@@ -51,7 +51,12 @@ pub view Help(on.close) {
     </ol>
     <p>
       "Each harvest takes a month. Fill every order before the calendar runs out for a blue rosette, "
-      "and in the fewest harvests possible for a gold one. Undo and hints are free."
+      "and in the fewest harvests possible for a gold one. Undo and the look ahead are free."
+    </p>
+    <p>
+      "Win a season before its first hint for a star as well, blue or gold in the same way. "
+      "Hint goes a step at a time: whether there’s still a way to gold, then which order to fill "
+      "next, then which patch to take. Each step counts as one hint, and starting over doesn’t clear the count."
     </p>
     <div class="keys">
       <p>"On the comb, the arrow keys move and Enter harvests."</p>

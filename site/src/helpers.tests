@@ -42,12 +42,15 @@ pub fn drawn_honey(tab: BrowserTab, picture: Str = ".board") -> Text {
 }
 
 // What the list of seasons shows, as in "1 gold".
-pub fn rosettes(tab: BrowserTab) -> List<Text> {
+pub fn rosettes(tab: BrowserTab) -> List<Text> { listed(tab, "prize") }
+pub fn stars(tab: BrowserTab) -> List<Text> { listed(tab, "star") }
+
+fn listed(tab: BrowserTab, award: Str) -> List<Text> {
   tab.click("Seasons")
   var shown = List<Text>()
   for number in 1..=12 {
     for color in ["blue", "gold"] {
-      if tab.count(css(".picker li:nth-child({number}) .prize.{color}")) > 0 {
+      if tab.count(css(".picker li:nth-child({number}) .{award}.{color}")) > 0 {
         shown.push("{number} {color}")
       }
     }

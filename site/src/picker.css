@@ -30,6 +30,7 @@ li { display: grid; margin: 0; }
 .chapter[aria-current] { box-shadow: inset 0 0 0 2px var(--rim); }
 .chapter > svg:first-child { width: 100%; height: 6rem; }
 .chapter :global(.prize) { position: absolute; top: 0.3rem; right: 0.3rem; width: 2.1rem; }
+.chapter :global(.star) { position: absolute; top: 0.35rem; right: 2.4rem; width: 1.9rem; }
 
 .extras {
   display: grid;

@@ -73,6 +73,7 @@ pub fn open_wild_comb(grade: Grade) {
 
 view ChapterLink(index: ChapterIndex, on.pick) {
   live comb = chapters[index].season.puzzle.comb
+  live star = saves.diary.star(Choice.chapter(index).name(), chapters[index].season.par())
 
   <a
     class="chapter"
@@ -85,5 +86,6 @@ view ChapterLink(index: ChapterIndex, on.pick) {
     </svg>
     <span>"{index + 1}. {chapters[index].title}"</span>
     if saves.diary.chapter_rosette(index) is some(rosette) { <art.Prize rosette={rosette}/> }
+    if @star is some(color) { <art.Star color={color}/> }
   </a>
 }

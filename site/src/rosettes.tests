@@ -5,14 +5,19 @@ import ./helpers { Scene, at_each_control, harvest, rosettes, saved_diary, show 
 
 with test_tabs
 
-const earned =
-  `"2":{"moves":[5],"best":4},"12":{"best":8},"2027-02-01":{"best":5},"tricky-7":{"best":6}`
+const earned = `"2":{"moves":[5],"best":4,"unaided":5,"hints":2},"12":{"best":8,"unaided":8},`
+  + `"2027-02-01":{"best":5,"hints":7},"tricky-7":{"best":6}`
 
 fn expect_results_kept(tab: BrowserTab, scene: Scene) {
   wait(3s)
   saved = saved_diary(tab)
   expect saved.best(scene.season) == 3 and saved.best("2") == 4 and saved.best("12") == 8
   expect saved.best("2027-02-01") == 5 and saved.best("tricky-7") == 6
+  expect saved.unaided("2") == 5 and saved.unaided("12") == 8
+  expect saved.hints("2") == 2 and saved.hints("2027-02-01") == 7
+
+  // None of these wins a game, so none earns a star, even where a win is showing.
+  expect saved.unaided(scene.season) is none
 }
 
 test "a link to no season leaves a gold rosette alone" {
