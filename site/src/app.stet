@@ -47,6 +47,9 @@ view Page() {
     class="page"
     on.keydown={
       focus.note_key()
+
+      // A held Escape may have begun by closing a dialog.
+      if event.key == "Escape" and not event.repeat { ending.put_away() }
       command = @listener.press(event, commands.all) else return
 
       // Each hint is counted, so a held key takes only one.
@@ -64,7 +67,7 @@ view Page() {
       </div>
       <div class="stage">
         <Board/>
-        if play.game.is_over() and not motion.is_busy { <Ending on.browse={run(:seasons)}/> }
+        if ending.is_showing { <Ending on.browse={run(:seasons)}/> }
       </div>
       <div class="side after">
         <Orders key={play.choice.name()} game={play.game}/>

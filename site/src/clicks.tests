@@ -63,8 +63,8 @@ test "in the list of seasons, a double click does just what one click does" {
 test "on a season's last card, a double click does just what one click does" {
   set_time_limit(2m)
   (moves, controls) = each<(List<Size>, List<Text>)>(
-    ([9, 17, 7, 0], ["Next season", "Try for gold", "Copy a link for a friend"]),
-    ([9, 10, 10, 10], ["Try again"]),
+    ([9, 17, 7, 0], ["Next season", "Try for gold", "Copy a link for a friend", "See the comb"]),
+    ([9, 10, 10, 10], ["Try again", "See the comb"]),
   )
   var diary = diary_with(:begun)
   diary.record("1", replay(chapters[0].season.puzzle, moves) else panic("a move was refused"))
@@ -75,19 +75,20 @@ test "on a season's last card, a double click does just what one click does" {
   })
 }
 
-test "a double click on a season that's won doesn't go on to the next by its card's link" {
+test "a double click on a season that's won doesn't go on to the next, or put its card away" {
+  (control, across) = each(("Next season", 0.25), ("See the comb", 0.08))
   season = chapters[8].season
   var diary = Diary()
   diary.record("9", replay(season.puzzle, season.solution) else panic("a move was refused"))
   tab = open_tab("/")
   open_first_season(tab, diary)
   tab.visit("/?season=9")
-  onward = tab.bounding_box("Next season")
+  under = tab.bounding_box(control)
   tab.visit("/?season=1")
   tab.click("Seasons")
   link = css(".picker a", showing: "9. The Village Fair")
   box = tab.bounding_box(link)
-  tab.point_at(link, onward.x + onward.width / 4.0 - box.x, onward.y + onward.height / 2.0 - box.y)
+  tab.point_at(link, under.x + under.width * across - box.x, under.y + under.height / 2.0 - box.y)
   tab.double_click(link)
-  expect tab.address() == "/?season=9"
+  expect tab.address() == "/?season=9" and tab.is_visible("Gold rosette!")
 }

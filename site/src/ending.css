@@ -28,6 +28,10 @@ p { margin: 0; }
 .hints { white-space: nowrap; }
 .row { justify-content: center; }
 
+/* These reach into the card's padding, so that they fit on one line. */
+.asides { gap: 0; margin-inline: -1.4rem; }
+.asides :global(button) { padding-inline: 0.4rem; }
+
 /* On a short screen, the card keeps clear of the calendar and the notice. */
 @media (max-width: 46rem) and (max-height: 46rem), (max-width: 64rem) and (max-height: 32rem) {
   .ending { gap: 0.4rem; padding-block: 0.75rem 0.4rem; }

@@ -4,9 +4,23 @@ import icons { Icon }
 import widgets/toasts
 import ./art
 import ./diary { rosette_for }
+import ./motion
 import ./picker
 import ./play
 import ./saves
+
+pub var is_put_away = false
+pub live is_showing = play.game.is_over() and not motion.is_busy and not @is_put_away
+
+pub fn put_away() {
+  if @is_showing { @is_put_away = true }
+}
+
+task bring_back {
+  restart on play.choice, play.game
+
+  @is_put_away = false
+}
 
 pub view Ending(on.browse) {
   <section id="ending" class="ending panel" tabindex="-1" autofocus aria-labelledby="ending-title">
@@ -42,8 +56,18 @@ view Won(on.browse) {
     <Onward on.browse={on.browse()}/>
     if @rosette == :blue { <button on.click={play.go_back(0)}>"Try for gold"</button> }
   </div>
-  <button class="ghost small" on.click={await copy_link()}>
-    <Icon name={icons.link}/>"Copy a link for a friend"
+  <div class="row asides">
+    <button class="ghost small" on.click={await copy_link()}>
+      <Icon name={icons.link}/>"Copy a link for a friend"
+    </button>
+    <SeeComb/>
+  </div>
+}
+
+// A second click is the rest of a double click on whatever brought the card up.
+view SeeComb() {
+  <button class="ghost small" on.click={if event.click_count < 2 { put_away() }}>
+    <Icon name={icons.eye}/>"See the comb"
   </button>
 }
 
@@ -72,6 +96,7 @@ view Lost() {
     "Still wanted: {@unfilled.join(", ")}. There is a way, and the bees don’t mind trying again."
   </p>
   <button class="primary" on.click={play.go_back(0)}>"Try again"</button>
+  <SeeComb/>
 }
 
 fn copy_link() {

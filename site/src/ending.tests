@@ -1,6 +1,6 @@
-import test_tabs { BrowserTab, css, open_blank_tab, open_tab }
+import test_tabs { BrowserTab, css, open_blank_tab, open_tab, wait }
 import ./almanac { chapters }
-import ./helpers { drawn_honey, harvest, screen_sizes, status }
+import ./helpers { cell, diary_key, drawn_honey, harvest, screen_sizes, show, status }
 
 with test_tabs
 
@@ -32,6 +32,56 @@ test "a lost season names what's still wanted, and can be tried again" {
   expect ending(tab)[1].starts_with("Still wanted: 5 clover. ")
   tab.click("Try again")
   expect ending(tab).is_empty() and drawn_honey(tab) == "ccchchclclhllhlhhl"
+}
+
+test "See the comb puts the card away, until a reload or the game's next end" {
+  set_time_limit(2m)
+  moves = each<List<Int>>([9, 17, 0], [9, 10, 10, 10])
+  tab = open_tab("/")
+  harvest(tab, moves)
+  (card, honey, saved) = (ending(tab), drawn_honey(tab), tab.stored(:unsent, diary_key))
+  tab.click("See the comb")
+  harvest(tab, [0])
+  expect ending(tab).is_empty() and drawn_honey(tab) == honey
+  expect tab.stored(:unsent, diary_key) == saved
+  tab.reload()
+  expect ending(tab) == card
+
+  tab.click("See the comb")
+  tab.click("Undo")
+  harvest(tab, moves[moves.size - 1..])
+  expect ending(tab) == card
+}
+
+test "a card stays away through a hint and another tab's play, but not into another season" {
+  tab = open_tab("/")
+  show(tab, :lost, `"2":{"moves":[0,0,0,0,0]}`)
+  tab.press("escape")
+  for _ in 0..2 { tab.press("h") }
+  harvest(open_tab("/?season=3"), [0])
+  expect tab.is_visible("Back to June") and ending(tab).is_empty()
+  tab.press("s")
+  tab.press_in("2. The Allotments", "enter")
+  expect tab.is_focused(css(".ending"))
+}
+
+test "an Escape that comes before the card, or closes something else, leaves the card" {
+  tab = open_tab("/")
+  harvest(tab, [9, 17])
+  tab.click(cell(0))
+  tab.press("escape")
+  wait(3s)
+  expect tab.is_visible("Gold rosette!")
+
+  tab.press("?")
+  tab.key_down("escape")
+  tab.key_repeat("escape")
+  tab.key_up("escape")
+  expect tab.count(css("dialog")) == 0 and tab.is_visible("Gold rosette!")
+
+  tab.click("Copy a link for a friend")
+  tab.press_in("Dismiss", "escape")
+  expect tab.count(css(".toast")) == 0 and tab.is_visible("Gold rosette!")
 }
 
 test "the whole year can be played through on the page" {

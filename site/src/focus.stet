@@ -2,6 +2,7 @@
 // since a handler's call to move the focus is ignored once its control has gone.
 import page
 import ./board
+import ./ending
 import ./play
 
 // Whether a key has been used on a control since the last click or tap. A mouse or a finger mustn't
@@ -27,9 +28,10 @@ task follow_season {
   if @is_by_key { go_to_comb() }
 }
 
-// A control goes when the game changes, or when a dialog or a toast closes.
+// A control goes when the game changes, when the card is put away, or when a dialog or a toast
+// closes.
 task recover {
-  restart on play.game
+  restart on play.game, ending.is_put_away
 
   loop {
     await next_draw()

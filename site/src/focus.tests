@@ -28,6 +28,28 @@ test "Try again and Next season lead the keyboard back to the comb" {
   expect is_on_comb(tab) and status(tab)[1] == "3 orders to fill in 5 months."
 }
 
+test "a key that puts the card away leaves the focus on a cell, which harvests nothing" {
+  set_time_limit(2m)
+  tab = open_tab("/")
+  harvest_by_key(tab, [9, 10, 10, 10])
+  expect tab.is_focused(css(".ending"))
+  tab.press("escape")
+  expect tab.count(css(".ending")) == 0 and tab.is_focused(cell(10))
+  (screen, saved) = (tab.screen(), tab.stored(:unsent, diary_key))
+  for _ in 0..2 { tab.press("enter") }
+  wait(3s)
+  expect tab.screen() == screen and tab.stored(:unsent, diary_key) == saved
+
+  tab.press("u")
+  tab.press("enter")
+  wait(3s)
+  expect tab.is_focused(css(".ending"))
+  tab.press_in("See the comb", "enter")
+  expect tab.count(css(".ending")) == 0 and tab.is_focused(cell(10))
+  tab.reload()
+  expect tab.is_visible("The blossom is over")
+}
+
 test "after a finger's Try again, no patch is outlined, and the first tap only looks" {
   tab = open_blank_tab()
   tab.add_touch_screen()
@@ -101,7 +123,7 @@ test "after any key on any control, the focus is still there, or is on the comb 
   keys: List<Text> = if scene is :seasons | :help {
     ["enter", "escape"]
   } else {
-    ["enter", "space", "u", "r"]
+    ["enter", "space", "escape", "u", "r"]
   }
 
   for key in keys {
@@ -140,6 +162,7 @@ test "a mouse's click never sends the focus to the comb" {
     (:begun, "Undo"),
     (:begun, "Start over"),
     (:lost, "Try again"),
+    (:lost, "See the comb"),
     (:won_blue, "Next season"),
     (:seasons, "5. Snail Lane"),
     (:seasons, "Close"),

@@ -59,7 +59,7 @@ pub view Help(on.close) {
       "next, then which patch to take. Each step counts as one hint, and starting over doesn’t clear the count."
     </p>
     <div class="keys">
-      <p>"On the comb, the arrow keys move and Enter harvests."</p>
+      <p>"On the comb, the arrow keys move and Enter harvests. Escape puts the last card away."</p>
       <shortcuts.Sheet commands={commands.all}/>
     </div>
   </dialog.Dialog>
