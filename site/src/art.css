@@ -9,7 +9,7 @@
 .heather > .glaze { fill: url(#glaze-heather); }
 
 .shine { fill: none; stroke: #fff; stroke-width: 2.4; stroke-linecap: round; opacity: 0.55; }
-.emblem { fill: var(--honey-ink); opacity: 0.5; }
+.emblem { fill: color-mix(in srgb, var(--honey-ink) 60%, var(--honey)); }
 .token { flex: none; width: var(--token-size, 2rem); height: var(--token-size, 2rem); }
 
 .body { fill: #ffc93c; stroke: #33200d; stroke-width: 1.2; }

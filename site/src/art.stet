@@ -49,9 +49,11 @@ pub view Drop(honey: Honey, has_emblem: Bool = true) {
   <g class="drop {honey.name}">
     <use class="glaze" href="#drop"/>
     <path class="shine" d="M -17.5 -6 Q -17.5 -10.5 -14 -12.5 L -6 -17.2"/>
-    if has_emblem { <use class="emblem" href="#emblem-{honey.name}"/> }
+    if has_emblem { <Emblem honey={honey}/> }
   </g>
 }
+
+pub view Emblem(honey: Honey) { <use class="emblem" href="#emblem-{honey.name}"/> }
 
 // A drop that stands by itself, outside the comb.
 pub view Token(honey: Honey) {

@@ -30,10 +30,11 @@ pub view Board() {
       <picture.Wax frame={@comb.frame}/>
       if motion.flow is some(flow) {
         <motion.Sliding shown={flow}/>
+        <picture.Tracks frame={@comb.frame}/>
         <picture.Paths frame={@comb.frame} blossom={flow.blossom} taken={flow.taken}/>
         <motion.Leaving shown={flow}/>
       } else {
-        <picture.Patches comb={@comb} orders={play.game.ready_orders()}/>
+        <picture.Patches comb={@comb} orders={play.game.ready_orders()} has_tracks/>
         <picture.Outline frame={@comb.frame} cells={play.aimed_patch}/>
         <picture.Outline frame={@comb.frame} cells={hints.patch} is_dashed/>
         <picture.Paths

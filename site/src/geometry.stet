@@ -91,6 +91,18 @@ pub fn stops(frame: Frame, path: Path) -> List<Point> {
   frame.places[path.from..path.to].map(center) + [center(path.gate)]
 }
 
+// Where a path's track ends: past the middle of its inner cell, and clear of that cell's number.
+pub fn track_end(frame: Frame, path: Path) -> Point {
+  points = stops(frame, path)
+  points[0].toward(points[1], -0.37)
+}
+
+// A line from a path's gate, through each of its cells, to its end.
+pub fn track(frame: Frame, path: Path) -> Text {
+  points = stops(frame, path).reversed() + [track_end(frame, path)]
+  "M {points.map(point => point.pair()).join(" L ")}"
+}
+
 // How many rings of margin a picture needs if it shows the bees at the gates.
 pub const room_for_bees = 0.8
 

@@ -40,6 +40,7 @@ pub view Help(on.close) {
         text="Honey slides inward along the arrows, in order. The calendar’s next blossom fills the gaps."
       >
         <motion.Sprites sprites={Flow(before, taken, :lime).sliding(0.0)}/>
+        <picture.Tracks frame={before.frame}/>
         <picture.Paths frame={before.frame} blossom={:lime} taken={taken}/>
       </Step>
       <Step

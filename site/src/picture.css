@@ -6,22 +6,30 @@
 .flat { fill: var(--honey); }
 .links { fill: none; stroke: var(--honey-deep); stroke-width: 30; }
 
+/* An edge of honey parts each number and emblem from the track that runs under it. */
+.marks { stroke: var(--honey); stroke-width: 3; stroke-linejoin: round; paint-order: stroke; }
 .numeral { scale: var(--numeral-scale, 1); }
-.seal { fill: none; }
+.seal { fill: none; stroke: none; }
 
 .size {
   fill: var(--honey-ink);
   font: 700 19px var(--font-sans);
   text-anchor: middle;
+  stroke-width: 6;
 }
 
 .fits .seal { fill: #fffaf0; stroke: #33200d; stroke-width: 2; }
-.fits .size { fill: #33200d; font-size: 17px; translate: 0 -0.5px; }
+.fits .size { fill: #33200d; stroke: none; font-size: 17px; translate: 0 -0.5px; }
 
 .outline { fill: none; stroke: #fff; stroke-width: 4; stroke-linecap: round; }
 .outline .shadow { stroke: #33200d; stroke-width: 7; }
 .dashed { stroke: #7fe3ff; stroke-dasharray: 3 7; }
 .dashed .shadow { stroke-dasharray: none; }
+
+/* A track is wider and fainter than an arrow, so that bright and idle arrows still differ. */
+.lane { fill: none; stroke: #fffaf0; stroke-width: 9; stroke-linejoin: round; opacity: 0.5; }
+.lane .shadow { stroke: #38200b; stroke-width: 11.4; }
+.end { fill: #38200b; stroke: #fffaf0; stroke-width: 2.4; }
 
 .arrow {
   fill: #fffaf0;

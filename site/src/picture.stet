@@ -27,24 +27,49 @@ pub view Wax(frame: Frame) {
 }
 
 // The honey at rest. Each patch runs together and shows its size, ringed if that fits an order.
-pub view Patches(comb: Comb, orders: [Batch]) {
-  for patch in comb.patches() key patch[0] {
+// Any tracks go over the honey, but under its numbers and emblems.
+pub view Patches(comb: Comb, orders: [Batch], has_tracks: Bool = false) {
+  live patches = comb.patches()
+
+  for patch in @patches key patch[0] {
+    honey = comb.batch_of(patch).honey
+    <g class="patch {honey.name}">
+      <Links frame={comb.frame} cells={patch} honey={honey}/>
+      for cell in patch {
+        <g class="cell" transform={center(comb.frame.places[cell]).translation()}>
+          <art.Drop honey={honey} has_emblem={false}/>
+        </g>
+      }
+    </g>
+  }
+  if has_tracks { <Tracks frame={comb.frame}/> }
+  for patch in @patches key patch[0] {
     batch = comb.batch_of(patch)
     heart = geometry.heart_of(comb.frame, patch)
-    <g class="patch {batch.honey.name}" class.fits={orders.has(batch)}>
-      <Links frame={comb.frame} cells={patch} honey={batch.honey}/>
+    <g class="marks {batch.honey.name}" class.fits={orders.has(batch)}>
       for cell in patch {
-        is_numbered = cell == heart and patch.size > 1
-        <g class="cell" transform={center(comb.frame.places[cell]).translation()}>
-          <art.Drop honey={batch.honey} has_emblem={not is_numbered}/>
-          if is_numbered {
+        <g transform={center(comb.frame.places[cell]).translation()}>
+          if cell == heart and patch.size > 1 {
             <g class="numeral">
               <circle class="seal" r="14"/>
               <text class="size" y="6.5">"{patch.size}"</text>
             </g>
+          } else {
+            <art.Emblem honey={batch.honey}/>
           }
         </g>
       }
+    </g>
+  }
+}
+
+// One line for each path, from its gate to a knob at its inner end.
+pub view Tracks(frame: Frame) {
+  for i, path in frame.paths key i {
+    line = geometry.track(frame, path)
+    <g class="track">
+      <g class="lane"><path class="shadow" d={line}/><path d={line}/></g>
+      <circle class="end" r="5" transform={geometry.track_end(frame, path).translation()}/>
     </g>
   }
 }

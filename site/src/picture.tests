@@ -109,6 +109,50 @@ fn marked_blossom(tab: BrowserTab) -> u8 {
   tab.texts(css(".calendar [aria-current] .blossom"))[0].lower_ascii()[0]
 }
 
+// The corners of a line such as "M 0.0 52.0 L 26.0 45.0".
+fn corners(tab: BrowserTab, target: Str) -> List<Spot> {
+  line = tab.attribute(target, "d") else panic("it has no line")
+  expect line.bytes.count(byte => byte == 'M') == 1
+  numbers = line.words().list().filter_map(word => word.to_float())
+  List.filled_by(numbers.size / 2, at => Spot { x: numbers[2 * at], y: numbers[2 * at + 1] })
+}
+
+test "on each shape, one unbroken track follows the arrows from each bee to a marked end" {
+  set_time_limit(4m)
+  (season, tracks) = each((1, 12), (3, 6), (4, 18), (5, 1), (7, 6), (8, 3), (12, 24))
+  tab = open_tab("/?season={season}")
+  for part in [".track", ".end", ".gate"] { expect tab.count(css(".board {part}")) == tracks }
+  drawing = read_drawing(tab)
+  bees =
+    List.filled_by(tracks, at => spot_of(tab, css(".board .path:nth-last-child({at + 1}) .gate")))
+  var passed = List<Size>()
+  for number in 1..=tracks {
+    track = ".board .track:nth-child({number} of .track)"
+    points = corners(tab, css("{track} path:not(.shadow)"))
+    expect bees.any(bee => bee.distance(points[0]) < spacing / 4.0)
+    var from: Size? = none
+    for point in points[1..points.size - 1] {
+      to = drawing.spots.find_where(spot => spot.distance(point) < 1.0)
+        else panic("it left the cells")
+      expect drawing.arrows.any(arrow => arrow.from == from and arrow.to == to)
+      passed.push(to)
+      from = to
+    }
+
+    // Its mark is inside the cell that no arrow leaves, and clear of that cell's number.
+    end = spot_of(tab, css("{track} .end"))
+    expect end == points[points.size - 1] and not drawing.arrows.any(arrow => arrow.from == from)
+    expect 17.0 < end.distance(points[points.size - 2]) < 20.0
+  }
+
+  expect passed.sorted() == List.filled_by(drawing.spots.size, at => at)
+
+  // The numbers are drawn over the tracks, which stay while the honey moves.
+  expect tab.count(css(".board .track ~ .marks .size")) == tab.count(css(".board .size"))
+  tab.click(cell(0))
+  expect tab.count(css(".sprite")) > 0 and tab.count(css(".board .track")) == tracks
+}
+
 test "these chapters have every shape" {
   for shape in Shape.all {
     expect one_of_each_shape.any(
