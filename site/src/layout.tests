@@ -1,5 +1,5 @@
 import test_tabs { BrowserTab, css, open_blank_tab, wait }
-import ./helpers { cell, diary_key, screen_sizes }
+import ./helpers { cell, diary_key, screen_sizes, status, warning }
 
 with test_tabs
 
@@ -88,6 +88,46 @@ test "the longest messages, and the notice of a damaged diary, fit on a phone to
   expect_all_in_view(tab)
   for _ in 0..2 { tab.press("h") }
   expect tab.is_visible(button)
+  expect_all_in_view(tab)
+}
+
+test "season 12 fits on a phone during the warning and each step of a hint" {
+  set_time_limit(3m)
+  tab = open_on_phone(true)
+  (moves, first_step) = each(
+    ("", "There’s still a way to gold."),
+    ("20,24,26,10,3,30", "There’s still a way to gold."),
+    ("20,24,26,10,3,30,3", "Gold was lost by the harvest in September."),
+  )
+  tab.store(:unsent, diary_key, "\{\"entries\":\{\"12\":\{\"moves\":[{moves}]}}}")
+  for start in [warning[0], first_step, "Fill ", "Try the "] {
+    tab.tap("Hint")
+    wait(1s)
+    expect status(tab)[0].starts_with(start)
+    expect_all_in_view(tab)
+  }
+}
+
+test "a card with a star and a count of hints fits on a phone, and covers only the comb" {
+  set_time_limit(2m)
+  tab = open_on_phone(true)
+  (season, moves) = each(("12", "20,24,26,10,3,30,2"), ("1", "9,17,7,0"), ("12", "0,0,0,0,0,0,0,0"))
+  entry = "\{\"moves\":[{moves}],\"best\":7,\"unaided\":8,\"hints\":100}"
+  tab.store(:unsent, diary_key, "\{\"entries\":\{\"{season}\":{entry}}}")
+  tab.visit("/?season={season}")
+  wait(1s)
+  expect_all_in_view(tab)
+  for (width, height) in phone_sizes {
+    tab.resize(width, height)
+    parts = ".ending, .ending :is([role=img], a, button)"
+    expect count_in_view(tab, parts, width, height) == tab.count(css(parts))
+    for other in tab.bounding_boxes(css(".side .panel, .controls")) {
+      expect not tab.bounding_boxes(css(parts)).any(box => box.overlaps(other))
+    }
+  }
+
+  tab.tap("See the comb")
+  expect tab.count(css(".ending")) == 0
   expect_all_in_view(tab)
 }
 
