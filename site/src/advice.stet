@@ -2,7 +2,7 @@
 import ./frame { Cell }
 import ./game { Game }
 import ./honey { Batch }
-import ./position { Position }
+import ./position { Position, carries_on }
 import ./season { Season }
 import ./solver
 import ./words
@@ -58,7 +58,12 @@ fn next_filled(game: Game, moves: [Cell]) -> (Batch, Size) {
 
   open = game.open_orders()
   var ahead = copy game
-  for cell in moves {
+  for at, cell in moves {
+    invariant identical(game.position().after_all(moves[..at]), some(ahead.position()))
+    invariant ahead.position().wanted == open and ahead.harvests.size == game.harvests.size + at
+
+    proof carries_on(game.position(), moves[..at], moves[at..])
+    proof carries_on(game.position(), moves[..at], [cell])
     month = ahead.harvests.size
     _ = ahead.harvest(cell) else panic("a way to win has only moves that are allowed")
     batch = ahead.harvests[month].batch

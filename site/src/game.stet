@@ -175,6 +175,11 @@ pub fn Game.harvest(edit self, cell: Cell) -> List<Cell>? {
   claim (result is none) == not before.position().allows(cell)
   claim if result is none { identical(self, before) }
   claim identical(@puzzle, before.puzzle)
+  claim if result is not none {
+    identical(@position(), before.position().after(cell))
+      and @harvests[before.harvests.size].batch == before.position().yield_at(cell)
+  }
+
   claim if result is some(patch) {
     // It takes the whole connected patch.
     before.comb.is_patch(patch, cell)

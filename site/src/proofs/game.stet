@@ -10,6 +10,7 @@ proof fn one_more_harvest(before: Game, comb: Comb, harvests: [Harvest], cell: C
     before.puzzle.start().after_all(cells_of(harvests)),
     some(position_of(before.puzzle, comb, harvests)),
   )
+  claim identical(position_of(before.puzzle, comb, harvests), before.position().after(cell))
   claim every month in 0..harvests.size { is_true_harvest(before.puzzle, harvests, month) }
 
   prove cells_of(harvests) == cells_of(before.harvests) + [cell]
