@@ -13,6 +13,10 @@ There are twelve chosen seasons, a comb of the day, and wild combs in three grad
 
 It's written in Stet, and needs Node 22.15 or later. Stet's pages are experimental, and this one has been tried only in Chromium.
 
+## A question for the owner
+
+- Should Hint be refused while the browser can't save? For now it isn't, since the game stays playable without storage. The page says that the save failed, and that tab counts the hint and saves it when it next can. But a reload before then forgets the hint, along with all other unsaved play, and so a star can be earned after it.
+
 ## Settled by the owner
 
 - A damaged diary is salvaged, and the month for gold shows at every size of screen.
@@ -39,16 +43,19 @@ The rest of the rules:
 - Each step that's shown is one hint. Every season, daily and wild too, has its own saved count, which nothing on the page lowers, and a winning card gives it unless it's zero. Undo, the look ahead and the status are free.
 - A win while the count is zero earns a star, blue or gold as for rosettes. A season keeps its best star apart from its best rosette, and that's the star that the list and any winning card show.
 - If the season has had no hint and has no gold star, a press first only warns. That isn't counted.
+- Hint does nothing in a game that's won. Quick clicks or taps that the browser counts as a double or triple click are one press.
+- A daily or wild comb's star shows only on its card, since the list has no rosette for it.
 
 Limits:
 
 - An older diary keeps its games and rosettes, with no stars and counts of zero. So its wins have no star until they're won again, and hints that were taken before this release don't stand in the way of one.
+- A count is only as safe as the diary. It can be lost with an entry that can't be read, a save that fails, or two tabs that save within a few milliseconds of each other.
 
 ## The comb and its card
 
-- Each path is drawn as one unbroken track, from its bee to a marked inner end, with its arrows.
+- Each path is drawn as one unbroken track, from its bee to a marked inner end, with its arrows. The look ahead and the list's small combs have no bees or arrows, and so no tracks.
 - A season in which no patch fits an order opens with "Nothing fits yet. Harvest to merge patches."
-- "See the comb" or Escape puts the ending card away. It returns after a reload, or when the game next ends.
+- "See the comb" or Escape puts the ending card away. It returns after a reload, or when the game next ends, and a season that has ended shows its card whenever it's opened. An Escape that closes a dialog or a toast leaves the card alone.
 
 ## Where the brief was silent
 
@@ -86,12 +93,17 @@ These are proved, for every comb and every call that returns:
 | Going back gives the game as it was, and looking ahead gives the game that the harvest would. | `Game.rewound`, `Game.after` |
 | An order counts as ready just when some harvest would fill it now. The first harvest that fits an order is the one that fills it. | `Game.ready_orders`, `Game.month_filled`, `Game.fills_order` |
 | A game that's put in the diary comes back just as it was. Saved moves give a fresh game only if the rules refuse them. | `reloads_as_saved`, `Diary.game` |
-| Salvaging keeps each season's best result among the entries that were read, and makes up no entry. A sound diary is read as it is. | `Diary.of`, `Diary.read` |
-| Saving never loses or worsens a best result that was read, and only a win sets one. Every other season's moves and result are left alone. | the claim on `Diary`, `Diary.record` |
-| None of the page's own code writes to the browser's storage, apart from saving a game and the sound's switch. | the claim in app.stet |
+| Salvaging keeps each season's best result, best star and highest count among the entries that were read, and makes nothing up. A sound diary is read as it is. | `Diary.of`, `Diary.read` |
+| Saving never loses or worsens a best result that was read, and only a win sets one. Every other season's moves and result are left alone. | the claims on `Diary`, `Diary.record` |
+| Saving a game earns a star just when it's a win and the season's count is zero. No save loses or worsens a star, or lowers a count, and once the count is above zero the star never changes. | the claims on `Diary`, `Diary.record` |
+| A star is gold just when its win took no more harvests than a gold rosette allows. | `Diary.star` |
+| Counting a hint adds one to that season's count, and leaves its rosette, its star, any moves that the rules allow and every other season alone. | `Diary.count_hint` |
+| None of the page's own code writes to the browser's storage, apart from saving a game, counting a hint and the sound's switch. | the claim in app.stet |
 | From any game, the search finds a way to win if there is one, and no way is shorter. | `shortest_finish` |
 | Every season has a solution, and a win earns gold just when it can't be done in fewer harvests. | the claims on `Season`, `gold_is_fewest` |
 | A hinted harvest begins a shortest way to win. A hint says "The orders can't all be filled from here" just when that's so, and goes back no further than it must. | `hint_for`, `Season.advise` |
+| A hint finds a way to gold just when there is one, and otherwise names the harvest before which there was one and after which there's none. The order and month that it names are the next that its shortest way fills. | `hint_for` |
+| Only a hint's third step gives a cell, which is that same way's first. | `Hint.cell` |
 | The months are said to be too few for the orders only when the game is lost. | `short_of_time_is_lost` |
 
 "A way to win" means any moves at all, played by the rules in position.stet. That short file is the one to read against the brief, with `Comb.is_patch` and `Comb.is_repacked`.
@@ -104,14 +116,16 @@ Two things rest on a check, and it's proved that the check can't be skipped:
 Apart from that one claim about storage, the proofs stop at the rules' functions. They say nothing of how long a search takes. These are only tested:
 
 - The page hands those functions the right season, game and name, and the diary survives the browser's storage. The tests check where it's saved, and a real crash has only been tried by hand.
-- Saving a game changes the stored diary only by `Diary.record`, and the sound's switch leaves it alone. A test presses every control and shortcut, and reads the diary back after each.
+- Each step is counted as it's shown, the warning comes first and gives nothing away, and any change takes them away. So it's proved that no star follows a counted hint, and only tested that every hint is counted.
+- Putting a hint into words. In seasons 1 to 3, that's compared with trying every move, in every game that still has a way.
+- Saving a game or a hint changes the stored diary only by `Diary.record` or `Diary.count_hint`, and the sound's switch leaves it alone. A test presses every control and shortcut, and reads the diary back after each.
 - Picking the readable entries out of damaged text, telling the player, and keeping that text.
 - Each of the seven shapes fills its hexagon, with one cell in each place.
 - Making a wild comb comes to an end. Besides the tests' sample, one run by hand grew every comb that the page's buttons can pick, and each day's up to 2100.
 - An address keeps its puzzle from one version to the next. choice.tests pins the twelve seasons and about 200 wild and daily combs, and two of those are read back from the page. A change that altered only others would get through.
-- The page shows what the rules say: the comb, its numbers, the calendar, the jars, the look ahead and the animation. On all seven shapes, a test moves the honey by the drawn arrows alone, and has to get the comb that the page shows next.
-- The mouse, touch and keys, double clicks, the Undo button and two tabs at once. That includes where the focus goes, and that no key or tap harvests a patch that wasn't shown.
-- The layout, on six sizes of screen. The three phones are tried in the twelve seasons and three other combs, in Chromium's fonts.
+- The page shows what the rules say: the comb, its numbers, the calendar, the jars, the look ahead, the stars, the tracks and the animation. On all seven shapes, a test moves the honey by the drawn arrows alone, and has to get the comb that the page shows next.
+- The mouse, touch and keys, double clicks, held keys, the Undo button, putting the card away and two tabs at once. That includes where the focus goes, and that no key or tap harvests a patch that wasn't shown.
+- The layout, on six sizes of screen. The three phones are tried in the twelve seasons and three other combs, in Chromium's fonts. The warning and each of a hint's steps are tried in season 12.
 
 Nothing tests what the chimes sound like, and the page hasn't been tried with a screen reader.
 
