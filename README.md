@@ -15,7 +15,7 @@ It's written in Stet, and needs Node 22.15 or later. Stet's pages are experiment
 
 ## A question for the owner
 
-- Should Hint be refused while the browser can't save? For now it isn't, since the game stays playable without storage. The page says that the save failed, and that tab counts the hint and saves it when it next can. But a reload before then forgets the hint, along with all other unsaved play, and so a star can be earned after it.
+- Is the answer a hint, and how many? Its ticket doesn't say, but it tells you which harvests to make, which the page may do only once a hint is taken, and a star could be copied from it. So for now, in a season that has had no hint, it counts as one, after a warning if a star is at stake. In any other season it opens at once, and the count stays as it is.
 
 ## Settled by the owner
 
@@ -26,6 +26,7 @@ It's written in Stet, and needs Node 22.15 or later. Stet's pages are experiment
 - A link must keep its puzzle, which sets one limit: each date before 1970 shares its comb with the date as far after. Only a typed address reaches them.
 - The refill is the month that the calendar marks "Next refill". A month allows one harvest, so that's the month in which your next one happens. The brief calls it both "next month's color" and "the current month's blossom".
 - One harvest has to fill a whole order. Amounts don't add up over several, and a harvest that fits no open order only costs its month.
+- Hint stays available when the browser can't save.
 - The queen's cell in the center holds no honey, and patches don't join across it.
 
 ## Hints and stars
@@ -44,16 +45,33 @@ The rest of the rules:
 - A win while the count is zero earns a star, blue or gold as for rosettes. A season keeps its best star apart from its best rosette, and that's the star that the list and any winning card show.
 - If the season has had no hint and has no gold star, a press first only warns. That isn't counted.
 - Hint does nothing in a game that's won. Quick clicks or taps that the browser counts as a double or triple click are one press.
+- In the list, a season's rosette and star stand side by side, clear of its small comb.
 - A daily or wild comb's star shows only on its card, since the list has no rosette for it.
 
 Limits:
 
+- While the browser can't save, Hint and the answer still work. The page says that the save failed, and that tab counts the hint and saves it when it next can. But a reload before then forgets the hint, along with all other unsaved play, and so a star can be earned after it.
 - An older diary keeps its games and rosettes, with no stars and counts of zero. So its wins have no star until they're won again, and hints that were taken before this release don't stand in the way of one.
 - A count is only as safe as the diary. It can be lost with an entry that can't be read, a save that fails, or two tabs that save within a few milliseconds of each other.
 
+## The answer
+
+These must always hold:
+
+- Harvesting the outlined patches in order, from the start, gives just the combs pictured and wins a gold rosette.
+- Looking at the answer never changes the game's harvests, and never earns a rosette.
+
+The rest of the rules:
+
+- The losing card and a blue rosette's card have "Show the answer", in daily and wild combs too. A gold rosette's card doesn't. That goes by the game on the card, and not by the season's best.
+- It leads to "One way to gold", which has a small comb for each harvest of a shortest way from the season's start. Each is the comb before that harvest, with the patch outlined, and a caption such as "May: 4 lime fills an order". A season always shows the same way.
+- If the season has had no hint, the answer counts as its first. Unless there's a gold star already, a press first only warns, on the card. That warning and Hint's don't stand in for each other, and a double click or a held key is one press.
+- Close or Escape returns to the card. Any change to the game or the season, as by Back or in another tab, takes the answer or its warning away, and so does a reload.
+- On a phone the dialog may scroll down, but never sideways.
+
 ## The comb and its card
 
-- Each path is drawn as one unbroken track, from its bee to a marked inner end, with its arrows. The look ahead and the list's small combs have no bees or arrows, and so no tracks.
+- Each path is drawn as one unbroken track, from its bee to a marked inner end, with its arrows. Once the last month is used and the bees have gone, the tracks and arrows end at the rim. The look ahead and the list's small combs have no bees or arrows, and so no tracks.
 - A season in which no patch fits an order opens with "Nothing fits yet. Harvest to merge patches."
 - "See the comb" or Escape puts the ending card away. It returns after a reload, or when the game next ends, and a season that has ended shows its card whenever it's opened. An Escape that closes a dialog or a toast leaves the card alone.
 
