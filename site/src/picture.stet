@@ -28,7 +28,7 @@ pub view Wax(frame: Frame) {
 
 // The honey at rest. Each patch runs together and shows its size, ringed if that fits an order.
 // Any tracks go over the honey, but under its numbers and emblems.
-pub view Patches(comb: Comb, orders: [Batch], has_tracks: Bool = false) {
+pub view Patches(comb: Comb, orders: [Batch], has_tracks: Bool = false, has_bees: Bool = true) {
   live patches = comb.patches()
 
   for patch in @patches key patch[0] {
@@ -42,7 +42,7 @@ pub view Patches(comb: Comb, orders: [Batch], has_tracks: Bool = false) {
       }
     </g>
   }
-  if has_tracks { <Tracks frame={comb.frame}/> }
+  if has_tracks { <Tracks frame={comb.frame} has_bees={has_bees}/> }
   for patch in @patches key patch[0] {
     batch = comb.batch_of(patch)
     heart = geometry.heart_of(comb.frame, patch)
@@ -63,10 +63,10 @@ pub view Patches(comb: Comb, orders: [Batch], has_tracks: Bool = false) {
   }
 }
 
-// One line for each path, from its gate to a knob at its inner end.
-pub view Tracks(frame: Frame) {
+// One line for each path, from its bee or else the rim, to a knob at its inner end.
+pub view Tracks(frame: Frame, has_bees: Bool = true) {
   for i, path in frame.paths key i {
-    line = geometry.track(frame, path)
+    line = geometry.track(frame, path, has_bees)
     <g class="track">
       <g class="lane"><path class="shadow" d={line}/><path d={line}/></g>
       <circle class="end" r="5" transform={geometry.track_end(frame, path).translation()}/>
@@ -109,10 +109,12 @@ pub view Paths(frame: Frame, blossom: Honey?, taken: [Cell] = []) {
       for step in 1..stops.size {
         (from, to) = (stops[step], stops[step - 1])
         has_gap_ahead = taken.any(cell => path.from <= cell < path.from + step)
+        starts_at_rim = blossom is none and step == stops.size - 1
+        tail = if starts_at_rim { geometry.wall_to_rim } else { 12.0 }
         <path
           class="arrow"
           class.idle={not taken.is_empty() and not has_gap_ahead}
-          d="M -12 -1.3 H 1.5 V -4.6 L 10 0 L 1.5 4.6 V 1.3 H -12 Z"
+          d="M -{tail.to_fixed(0)} -1.3 H 1.5 V -4.6 L 10 0 L 1.5 4.6 V 1.3 H -{tail.to_fixed(0)} Z"
           transform="{from.toward(to, 0.5).translation()} rotate({from.degrees_to(to).round()})"
         />
       }

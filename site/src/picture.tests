@@ -4,7 +4,7 @@
 import math { tau }
 import test_tabs { BrowserTab, css, open_tab }
 import ./almanac { chapters }
-import ./helpers { cell, drawn_honey, harvest }
+import ./helpers { cell, diary_key, drawn_honey, harvest }
 import ./shapes { Shape }
 
 with test_tabs
@@ -151,6 +151,43 @@ test "on each shape, one unbroken track follows the arrows from each bee to a ma
   expect tab.count(css(".board .track ~ .marks .size")) == tab.count(css(".board .size"))
   tab.click(cell(0))
   expect tab.count(css(".sprite")) > 0 and tab.count(css(".board .track")) == tracks
+}
+
+// From an outer cell's center to the nearest point outside the rim.
+const rim_edge = 34.0
+
+// How far the outer end of each track, and the tail of each path's first arrow, is from a cell.
+fn outer_ends(tab: BrowserTab) -> List<F64> {
+  spots = List.filled_by(tab.count(css(".target")), number => spot_of(tab, cell(number)))
+  var ends = List<Spot>()
+  for number in 1..=tab.count(css(".board .track")) {
+    ends.push(corners(tab, css(".board .track:nth-child({number} of .track) .shadow"))[0])
+    arrow = css(".board .path:nth-last-child({number}) > .arrow:last-of-type")
+    shape = tab.attribute(arrow, "d") else panic("it has no shape")
+    tail = shape.words().list().filter_map(word => word.to_float()).min() else panic("it's empty")
+    [x, y, degrees] = transform(tab, arrow) else panic("an arrow has a place and an angle")
+    angle = degrees * tau / 360.0
+    ends.push(Spot { x: x + tail * angle.cos(), y: y + tail * angle.sin() })
+  }
+
+  expect not ends.is_empty()
+  ends.map(end => spots.map(spot => spot.distance(end)).min() else panic("a comb has cells"))
+}
+
+test "on each shape, the tracks and arrows end on the rim for as long as the bees are gone" {
+  set_time_limit(4m)
+  index = (one_of_each_shape + [1])[each(0..=one_of_each_shape.size)]
+  months = chapters[index].season.puzzle.calendar.size
+
+  // Season 2 is won in its last month, and the others are lost.
+  moves = if index == 1 { "5,6,14,3,6" } else { List.filled(months, "0").join(",") }
+  tab = open_tab("/?season={index + 1}")
+  tab.store(:unsent, diary_key, "\{\"entries\":\{\"{index + 1}\":\{\"moves\":[{moves}]}}}")
+  tab.click("See the comb")
+  expect tab.count(css(".board .gate")) == 0
+  expect outer_ends(tab).all(distance => spacing / 2.0 < distance < rim_edge)
+  tab.click("Undo")
+  expect outer_ends(tab).all(distance => distance > rim_edge)
 }
 
 test "these chapters have every shape" {
