@@ -147,3 +147,25 @@ test "the month for gold shows at every size" {
     expect count_in_view(tab, ".par", width, height) == 1
   }
 }
+
+test "in the list, a star is beside its rosette, as wide as that, and lies over nothing" {
+  set_time_limit(2m)
+  tab = open_on_phone(false)
+  diary = `{"entries":{"1":{"best":3,"unaided":3},"2":{"best":5,"unaided":5}}}`
+  tab.store(:unsent, diary_key, diary)
+  tab.click("Seasons")
+  wait(1s)
+  for (width, height) in [(1280, 800), (375, 667), (320, 640), (844, 390)] {
+    tab.resize(width, height)
+    others = tab.bounding_boxes(css(".chapter > :is(svg, span), .chapter .prize"))
+    for (number, color) in [(1, "gold"), (2, "blue")] {
+      item = ".picker li:nth-child({number})"
+      tile = tab.bounding_box(css(item))
+      prize = tab.bounding_box(css("{item} .prize.{color}"))
+      star = tab.bounding_box(css("{item} .star.{color}"))
+      expect not others.any(other => other.overlaps(star))
+      expect star.y == prize.y and star.width > prize.width - 0.1 and star.width > 28.0
+      expect tile.x <= prize.x and star.x + star.width <= tile.x + tile.width
+    }
+  }
+}

@@ -12,7 +12,6 @@ ol {
 li { display: grid; margin: 0; }
 
 .chapter {
-  position: relative;
   display: grid;
   align-content: start;
   gap: 0.4rem;
@@ -29,8 +28,11 @@ li { display: grid; margin: 0; }
 .chapter:hover, .chapter[aria-current] { background: var(--wash); }
 .chapter[aria-current] { box-shadow: inset 0 0 0 2px var(--rim); }
 .chapter > svg:first-child { width: 100%; height: 6rem; }
-.chapter :global(.prize) { position: absolute; top: 0.3rem; right: 0.3rem; width: 2.1rem; }
-.chapter :global(.star) { position: absolute; top: 0.35rem; right: 2.4rem; width: 1.9rem; }
+
+/* These have a line of their own, since gold is lost among a comb's clover. */
+.awards { display: flex; align-items: start; justify-content: center; gap: 0.2rem; }
+.awards:empty { display: none; }
+.awards > :global(svg) { width: 1.9rem; }
 
 .extras {
   display: grid;

@@ -85,7 +85,9 @@ view ChapterLink(index: ChapterIndex, on.pick) {
       <picture.Thumbnail comb={@comb}/>
     </svg>
     <span>"{index + 1}. {chapters[index].title}"</span>
-    if saves.diary.chapter_rosette(index) is some(rosette) { <art.Prize rosette={rosette}/> }
-    if @star is some(color) { <art.Star color={color}/> }
+    <div class="awards">
+      if saves.diary.chapter_rosette(index) is some(rosette) { <art.Prize rosette={rosette}/> }
+      if @star is some(color) { <art.Star color={color}/> }
+    </div>
   </a>
 }
