@@ -1,5 +1,6 @@
 // What the page says about a game.
 import ./game { Game, Puzzle }
+import ./walkthrough { Turn }
 
 pub const months: List<Text> = [
   "January", "February", "March", "April", "May", "June",
@@ -49,4 +50,10 @@ pub fn prospect(after: Game) -> Text {
   if after.is_over() { return "{effect} The season ends." }
   ready = after.ready_orders().map(order => order.label())
   if ready.is_empty() { effect } else { "{effect} Ready next: {ready.join(", ")}." }
+}
+
+// What the answer says under that month's comb.
+pub fn caption(puzzle: Puzzle, month: Size, turn: Turn) -> Text {
+  effect = if turn.fills_order { " fills an order" } else { "" }
+  "{month_name(puzzle, month)}: {turn.batch.label()}{effect}"
 }
