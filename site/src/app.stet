@@ -4,6 +4,7 @@ import site
 import widgets/shortcuts
 import widgets/toasts
 import ./sound
+import ./answer { Answer }
 import ./art
 import ./board { Board }
 import ./calendar { Calendar }
@@ -77,6 +78,7 @@ view Page() {
     </main>
     if @overlay == :picker { <Picker on.close={@overlay = none}/> }
     if @overlay == :help { <Help on.close={@overlay = none}/> }
+    if answer.reply == :answer { <Answer/> }
     <toasts.ToastList/>
   </div>
 }

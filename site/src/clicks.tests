@@ -63,8 +63,17 @@ test "in the list of seasons, a double click does just what one click does" {
 test "on a season's last card, a double click does just what one click does" {
   set_time_limit(2m)
   (moves, controls) = each<(List<Size>, List<Text>)>(
-    ([9, 17, 7, 0], ["Next season", "Try for gold", "Copy a link for a friend", "See the comb"]),
-    ([9, 10, 10, 10], ["Try again", "See the comb"]),
+    (
+      [9, 17, 7, 0],
+      [
+        "Next season",
+        "Try for gold",
+        "Show the answer",
+        "Copy a link for a friend",
+        "See the comb",
+      ],
+    ),
+    ([9, 10, 10, 10], ["Try again", "Show the answer", "See the comb"]),
   )
   var diary = diary_with(:begun)
   diary.record("1", replay(chapters[0].season.puzzle, moves) else panic("a move was refused"))

@@ -25,6 +25,10 @@
 
 .ending h2 { margin: 0; font-size: 1.7rem; line-height: 1.1; }
 p { margin: 0; }
+.remark { display: grid; align-items: center; }
+.remark > p { grid-area: 1 / 1; }
+.covered { visibility: hidden; }
+[role="alert"] { color: light-dark(#a52a14, #ffab98); }
 .hints { white-space: nowrap; }
 .row { justify-content: center; }
 

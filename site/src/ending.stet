@@ -2,6 +2,7 @@
 import browser
 import icons { Icon }
 import widgets/toasts
+import ./answer
 import ./art
 import ./diary { rosette_for }
 import ./motion
@@ -42,7 +43,7 @@ view Won(on.browse) {
   <h2 id="ending-title">
     if @is_year_done { "A whole year of honey!" } else { "{@rosette.title}!" }
   </h2>
-  <p>
+  <Remark>
     "You jarred {play.game.puzzle.orders.sum(order => order.measures)} measures in {@harvests} harvests. "
     match @rosette {
       :gold => "It can’t be done in fewer."
@@ -51,10 +52,11 @@ view Won(on.browse) {
     if @hints > 0 {
       " " <span class="hints">"With {@hints.with_noun("hint", "hints")}."</span>
     }
-  </p>
+  </Remark>
   <div class="row">
     <Onward on.browse={on.browse()}/>
     if @rosette == :blue { <button on.click={play.go_back(0)}>"Try for gold"</button> }
+    <answer.Offer/>
   </div>
   <div class="row asides">
     <button class="ghost small" on.click={await copy_link()}>
@@ -92,11 +94,26 @@ view Lost() {
   live unfilled = play.game.open_orders().map(order => order.label())
 
   <h2 id="ending-title">"The blossom is over"</h2>
-  <p>
+  <Remark>
     "Still wanted: {@unfilled.join(", ")}. There is a way, and the bees don’t mind trying again."
-  </p>
-  <button class="primary" on.click={play.go_back(0)}>"Try again"</button>
+  </Remark>
+  <div class="row">
+    <button class="primary" on.click={play.go_back(0)}>"Try again"</button>
+    <answer.Offer/>
+  </div>
   <SeeComb/>
+}
+
+// The answer's warning is laid in place of these words, so that the button stays where it is.
+view Remark(children: view()) {
+  <div class="remark">
+    <p class.covered={answer.reply == :warning}>children()</p>
+    if answer.reply == :warning {
+      <p role="alert">
+        "The answer is a hint, and ends this season’s chance of a star. Press again to see it."
+      </p>
+    }
+  </div>
 }
 
 fn copy_link() {

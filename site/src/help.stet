@@ -57,7 +57,8 @@ pub view Help(on.close) {
     <p>
       "Win a season before its first hint for a star as well, blue or gold in the same way. "
       "Hint goes a step at a time: whether there’s still a way to gold, then which order to fill "
-      "next, then which patch to take. Each step counts as one hint, and starting over doesn’t clear the count."
+      "next, then which patch to take. Each step counts as one hint, and starting over doesn’t clear the count. "
+      "If a season ends without gold, its card can show the answer. That counts as a hint if you’ve had none."
     </p>
     <div class="keys">
       <p>"On the comb, the arrow keys move and Enter harvests. Escape puts the last card away."</p>

@@ -1,0 +1,150 @@
+import test_tabs { BrowserTab, css, open_tab, role, wait }
+import ./helpers { cell, diary_key, drawn_honey, harvest, rosettes, saved_diary, stars }
+
+with test_tabs
+
+const button = "Show the answer"
+
+const warning =
+  "The answer is a hint, and ends this season’s chance of a star. Press again to see it."
+
+fn open_season(season: Str, diary: Str) -> BrowserTab {
+  tab = open_tab("/")
+  tab.store(:unsent, diary_key, diary)
+  tab.visit("/?season={season}")
+  tab
+}
+
+fn captions(tab: BrowserTab) -> List<Text> { tab.texts(css(".answer figcaption")) }
+fn figure(month: Int) -> Text { ".answer li:nth-child({month + 1})" }
+
+fn numbers(tab: BrowserTab, target: Str, attribute: Str) -> List<F64> {
+  text = tab.attribute(target, attribute) else panic("it has no such attribute")
+  text.replace("(", " ").replace(")", " ").words().list().filter_map(word => word.to_float())
+}
+
+// A cell is inside the outline if a line to the right from its center crosses an odd number of
+// walls.
+fn outlined(tab: BrowserTab, month: Int) -> List<Int> {
+  walls = numbers(tab, css("{figure(month)} .outline .shadow"), "d")
+  List.filled_by(tab.count(css(".target")), number => Int(number)).filter(number => {
+    [x, y] = numbers(tab, cell(number), "transform") else panic("a cell has a place")
+    walls.chunks(4).list().count(wall => wall[0] > x and (wall[1] < y) != (wall[3] < y)) % 2 == 1
+  })
+}
+
+// Each comb's honey, and the cells that it outlines.
+fn pictures(tab: BrowserTab) -> List<(Text, List<Int>)> {
+  List.filled_by(
+    tab.count(css(".answer li")),
+    month => (drawn_honey(tab, picture: figure(month)), outlined(tab, month)),
+  )
+}
+
+test "a lost season shows its answer, and the keys lead back to the same card and game" {
+  set_time_limit(2m)
+  tab = open_tab("/")
+  harvest(tab, [9, 10, 10])
+  for _ in 0..2 { tab.press("h") }
+  harvest(tab, [10])
+  (saved, calendar) = (tab.stored(:unsent, diary_key), tab.texts(css(".calendar .past small")))
+  tab.click(button)
+  expect tab.name_of(role(:dialog)) == "One way to gold"
+  expect captions(tab)
+    == ["May: 4 lime fills an order", "June: 1 lime", "July: 5 clover fills an order"]
+  expect pictures(tab) == [
+    ("ccchchclclhllhlhhl", [9, 11, 12, 14]),
+    ("ccchchclchllhllhhl", [17]),
+    ("ccchchclchllhllhhc", [0, 1, 2, 4, 17]),
+  ]
+
+  // The page's shortcuts don't reach the game from in here.
+  for key in ["u", "r", "h", "escape"] { tab.press(key) }
+  expect captions(tab).is_empty() and tab.is_focused(button)
+  expect calendar.size == 4 and tab.texts(css(".calendar .past small")) == calendar
+  tab.reload()
+  expect tab.texts(css(".calendar .past small")) == calendar and rosettes(tab).is_empty()
+  expect tab.stored(:unsent, diary_key) == saved
+
+  tab.press_in("Try again", "enter")
+  for number in [9, 17, 0] {
+    tab.press_in(cell(number), "enter")
+    wait(3s)
+  }
+
+  expect tab.is_visible("Gold rosette!") and not tab.is_visible(button)
+}
+
+test "a blue rosette's card shows the answer, and stays blue" {
+  diary = `{"entries":{"2":{"moves":[5,6,14,3,6],"best":5,"hints":3}}}`
+  tab = open_season("2", diary)
+  tab.click(button)
+  expect captions(tab) == [
+    "May: 2 heather",
+    "June: 4 lime fills an order",
+    "July: 5 clover fills an order",
+    "August: 6 heather fills an order",
+  ]
+  tab.click("Close")
+  expect tab.name_of(css(".ending .prize")) == "Blue rosette" and rosettes(tab) == ["2 blue"]
+  expect tab.stored(:unsent, diary_key) == diary
+}
+
+test "in a wild and a daily comb, following the pictures gives each in turn, and then gold" {
+  set_time_limit(3m)
+  (season, months) =
+    each(("gentle-1", "May June July August"), ("2027-03-01", "April May June July August"))
+  tab = open_season(
+    season,
+    `{"entries":{"gentle-1":{"moves":[0,0,0,0,0],"hints":1},"2027-03-01":{"moves":[0,0,0,0,0,0],"hints":2}}}`,
+  )
+  tab.click(button)
+  expect captions(tab).map(caption => Text(caption.cut(':').0)).join(" ") == months
+  shown = pictures(tab)
+  tab.click("Close")
+  tab.click("Try again")
+  for (honey, patch) in shown {
+    expect drawn_honey(tab) == honey
+    harvest(tab, patch[patch.size - 1..])
+  }
+
+  expect tab.name_of(css(".ending .prize")) == "Gold rosette"
+}
+
+test "with no hint yet, the answer warns and then counts as one, so copying it earns no star" {
+  set_time_limit(2m)
+  (moves, kept) = each<(List<Int>, List<Text>)>(([9, 10, 10, 10], []), ([9, 17, 7, 0], ["1 blue"]))
+  tab = open_tab("/")
+  harvest(tab, moves)
+  tab.click(button)
+  expect tab.texts(css(".ending p")) == [warning] and captions(tab).is_empty()
+  expect saved_diary(tab).hints("1") == 0
+  for _ in 0..2 {
+    tab.click(button)
+    expect captions(tab).size == 3 and saved_diary(tab).hints("1") == 1
+    tab.click("Close")
+    expect not tab.is_visible(warning) and tab.count(css(".calendar .past")) == 4
+    expect rosettes(tab) == kept
+  }
+
+  other = open_tab("/?season=1")
+  other.click("Start over")
+  harvest(other, [9, 17, 0])
+  expect other.is_visible("With 1 hint.") and rosettes(other) == ["1 gold"] and stars(other) == kept
+}
+
+test "the warning alone costs nothing, and once there's a gold star there's none" {
+  set_time_limit(2m)
+  tab = open_season("1", `{"entries":{"1":{"moves":[9,10,10,10]}}}`)
+  tab.click(button)
+  tab.click("Try again")
+  harvest(tab, [9, 17, 0])
+  expect stars(tab) == ["1 gold"]
+  tab.click("Start over")
+  harvest(tab, [9, 10, 10, 10])
+  expect not tab.is_visible(warning)
+  tab.click(button)
+  expect captions(tab).size == 3 and saved_diary(tab).hints("1") == 1
+  tab.click("Close")
+  expect stars(tab) == ["1 gold"]
+}
