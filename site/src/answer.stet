@@ -14,13 +14,13 @@ import ./walkthrough { Turn, turns_of }
 import ./words
 
 // What a press of Show the answer brings up.
-pub type Reply = warning | answer
+type Reply = warning | answer
 
 // As with a hint, a reply shows only while the game is the same. Otherwise Back could show another
 // season's answer for nothing.
 var given: (Choice, Game, Reply)? = none
 
-pub live reply: Reply? = if @given is some((choice, game, reply))
+live reply: Reply? = if @given is some((choice, game, reply))
     and choice == play.choice
     and game == play.game {
   reply
@@ -34,6 +34,10 @@ task forget {
   if @reply is none { @given = none }
 }
 
+live has_star_at_stake = saves.diary.has_star_at_stake(play.choice.name(), play.season.par())
+pub live is_warning = @reply == :warning and @has_star_at_stake
+pub live is_showing = @reply == :answer
+
 live is_offered = play.game.is_over()
   and not (play.game.is_won() and rosette_for(play.game.harvests.size, play.season.par()) == :gold)
 
@@ -41,13 +45,12 @@ fn ask() {
   // A frozen tab may still have a card for a game that has gone.
   saves.catch_up()
   if not @is_offered { return }
-  name = play.choice.name()
-  if @reply is none and saves.diary.has_star_at_stake(name, play.season.par()) {
+  if @reply is none and @has_star_at_stake {
     @given = (play.choice, play.game, :warning)
     return
   }
 
-  if saves.diary.hints(name) == 0 { saves.count_hint() }
+  if saves.diary.hints(play.choice.name()) == 0 { saves.count_hint() }
   @given = (play.choice, play.game, :answer)
 }
 

@@ -1,5 +1,5 @@
 import test_tabs { BrowserTab, css, open_tab, role, wait }
-import ./helpers { cell, diary_key, drawn_honey, harvest, rosettes, saved_diary, stars }
+import ./helpers { cell, diary_key, drawn_honey, harvest, rosettes, saved_diary, show, stars }
 
 with test_tabs
 
@@ -147,4 +147,114 @@ test "the warning alone costs nothing, and once there's a gold star there's none
   expect captions(tab).size == 3 and saved_diary(tab).hints("1") == 1
   tab.click("Close")
   expect stars(tab) == ["1 gold"]
+}
+
+const lost_unaided = `{"entries":{"1":{"moves":[9,10,10,10]},"2":{"moves":[0,0,0,0,0]}}}`
+
+test "Tab and Enter lead from the card to the answer" {
+  tab = open_tab("/")
+  show(tab, :answer, `"2":{}`)
+  expect captions(tab).size == 3 and tab.is_focused("Close")
+}
+
+test "a held key is one press, which warns, opens the answer or shuts it" {
+  tab = open_season("1", lost_unaided)
+  (opener, closer) = each(("enter", "enter"), ("space", "escape"))
+  tab.focus(button)
+  for (key, combs, hints) in [(opener, 0, 0), (opener, 3, 1), (closer, 0, 1)] {
+    tab.key_down(key)
+    for _ in 0..3 { tab.key_repeat(key) }
+    tab.key_up(key)
+    expect captions(tab).size == combs and saved_diary(tab).hints("1") == hints
+  }
+
+  expect tab.is_focused(button)
+}
+
+test "a double click is one press, wherever its second half lands" {
+  set_time_limit(3m)
+  tab = open_tab("/")
+  moves = each("9,10,10,10", "9,17,7,0")
+  for (width, height) in [(375, 667), (844, 390), (1280, 800), (1920, 1600)] {
+    tab.resize(width, height)
+    tab.store(:unsent, diary_key, "\{\"entries\":\{\"1\":\{\"moves\":[{moves}]}}}")
+    tab.visit("/?season=1")
+    wait(1s)
+    place = tab.bounding_box(button)
+    for (control, combs, hints) in [(button, 0, 0), (button, 3, 1), ("Close", 0, 1)] {
+      // The warning mustn't bring another button under the pointer.
+      if control == button { expect tab.bounding_box(button) == place }
+      tab.double_click(control)
+      wait(1s)
+      expect captions(tab).size == combs and saved_diary(tab).hints("1") == hints
+    }
+
+    expect tab.is_visible(button) and tab.count(role(:dialog)) == 0
+  }
+}
+
+test "the answer's warning and Hint's don't stand in for each other" {
+  tab = open_season("1", lost_unaided)
+  for control in each(["Hint", button], [button, "Hint"]) { tab.click(control) }
+  expect tab.is_visible(warning) and saved_diary(tab).hints("1") == 0
+
+  // Once a hint is taken, there's nothing left to warn of.
+  tab.click("Hint")
+  expect not tab.is_visible(warning)
+  tab.click(button)
+  expect captions(tab).size == 3 and saved_diary(tab).hints("1") == 1
+}
+
+test "Back, a reload or another tab's move takes the warning or the answer away for good" {
+  set_time_limit(2m)
+  presses = each(1, 2)
+  tab = open_season("2", lost_unaided)
+  tab.click("Seasons")
+  tab.click("1. The Back Garden")
+  for _ in 0..presses { tab.click(button) }
+  expect if presses == 1 { tab.is_visible(warning) } else { captions(tab).size == 3 }
+  match each("back", "reload", "move") {
+    "back" => {
+      tab.back()
+      expect tab.is_visible("The Allotments")
+        and captions(tab).is_empty()
+        and not tab.is_visible(warning)
+      tab.forward()
+    }
+    "reload" => tab.reload()
+    else => {
+      other = open_tab("/?season=1")
+      other.click("Undo")
+      expect captions(tab).is_empty()
+      harvest(other, [10])
+    }
+  }
+
+  expect tab.is_visible(button) and captions(tab).is_empty() and not tab.is_visible(warning)
+  expect saved_diary(tab).hints("1") == presses - 1 and saved_diary(tab).hints("2") == 0
+}
+
+test "a frozen tab counts no answer for a game that has gone, and doesn't bring that game back" {
+  tab = open_season("1", lost_unaided)
+  tab.click(button)
+  newer = each(
+    `{"entries":{"1":{"moves":[9]}}}`,
+    `{"entries":{"1":{"moves":[9,17,0],"best":3,"unaided":3}}}`,
+  )
+  tab.store(:unsent, diary_key, newer, is_heard: false)
+  tab.click(button)
+  expect captions(tab).is_empty() and not tab.is_visible(button)
+  expect tab.stored(:unsent, diary_key) == newer
+}
+
+test "with full storage the answer still shows, and that tab still earns no star" {
+  tab = open_season("1", lost_unaided)
+  tab.set_storage_full(true)
+  for _ in 0..2 { tab.click(button) }
+  expect captions(tab).size == 3
+  tab.click("Close")
+  tab.set_storage_full(false)
+  tab.click("Try again")
+  harvest(tab, [9, 17, 0])
+  expect saved_diary(tab).hints("1") == 1 and stars(tab).is_empty()
 }

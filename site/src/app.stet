@@ -78,7 +78,7 @@ view Page() {
     </main>
     if @overlay == :picker { <Picker on.close={@overlay = none}/> }
     if @overlay == :help { <Help on.close={@overlay = none}/> }
-    if answer.reply == :answer { <Answer/> }
+    if answer.is_showing { <Answer/> }
     <toasts.ToastList/>
   </div>
 }

@@ -107,8 +107,8 @@ view Lost() {
 // The answer's warning is laid in place of these words, so that the button stays where it is.
 view Remark(children: view()) {
   <div class="remark">
-    <p class.covered={answer.reply == :warning}>children()</p>
-    if answer.reply == :warning {
+    <p class.covered={answer.is_warning}>children()</p>
+    if answer.is_warning {
       <p role="alert">
         "The answer is a hint, and ends this season’s chance of a star. Press again to see it."
       </p>

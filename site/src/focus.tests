@@ -80,6 +80,7 @@ const next_is_begun = `"2":{"moves":[5]}`
 fn expect_place_kept(tab: BrowserTab, key: Str) {
   control = tab.name_of(css(":focus"))
   is_cell = is_on_comb(tab)
+  is_in_answer = tab.count(css(".answer")) == 1
 
   // The Hint button's label can change, and a toast gives the focus back to it, as the stop before.
   hint = css(".buttons > :last-child")
@@ -97,6 +98,11 @@ fn expect_place_kept(tab: BrowserTab, key: Str) {
   }
 
   expect tab.count(css(":focus:not(:disabled)")) == 1
+  if is_in_answer {
+    expect tab.is_focused("Show the answer")
+    return
+  }
+
   if tab.name_of(css(":focus")) == control or tab.count(css("dialog :focus")) == 1 { return }
   if may_be_on_hint and tab.is_focused(hint) { return }
   expect if tab.count(css(".ending")) == 1 {
@@ -120,7 +126,7 @@ test "after any key on any control, the focus is still there, or is on the comb 
   scene = Scene.all[each(0..Scene.all.size)]
   tab = open_tab("/")
   tab.set_frame_rate(4)
-  keys: List<Text> = if scene is :seasons | :help {
+  keys: List<Text> = if scene is :seasons | :help | :answer {
     ["enter", "escape"]
   } else {
     ["enter", "space", "escape", "u", "r"]

@@ -72,6 +72,7 @@ pub table Scene | season: Str  | moves: Str   | keys: Str {
   bad_link      | "13"         | ""           | ""
   seasons       | "1"          | "9"          | "s"
   help          | "1"          | "9"          | "?"
+  answer        | "1"          | "9,10,10,10" | "tab tab enter enter"
 }
 
 // The scene's season has been won before, in 3 harvests. `others` are more of the diary's entries.
