@@ -36,11 +36,13 @@ p { margin: 0; }
 .asides { gap: 0; margin-inline: -1.4rem; }
 .asides :global(button) { padding-inline: 0.4rem; }
 
-/* On a short screen, the card keeps clear of the calendar and the notice. */
-@media (max-width: 46rem) and (max-height: 46rem), (max-width: 64rem) and (max-height: 32rem) {
+/* On a phone, the card keeps clear of the calendar and the notice. */
+@media (max-width: 46rem) and (max-height: 56rem), (max-width: 64rem) and (max-height: 32rem) {
   .ending { gap: 0.4rem; padding-block: 0.75rem 0.4rem; }
-  .awards { margin-top: -2.25rem; }
-  .awards > :global(svg) { width: 3.5rem; }
+  .ending h2 { font-size: 1.5rem; }
+  .awards { margin-top: -2rem; }
+  .awards > :global(svg) { width: 2.6rem; }
+  .remark { font-size: 0.875rem; line-height: 1.3; }
 }
 
 @media (prefers-reduced-motion: no-preference) {

@@ -108,6 +108,17 @@ test "season 12 fits on a phone during the warning and each step of a hint" {
   }
 }
 
+fn expect_card_fits(tab: BrowserTab) {
+  for (width, height) in phone_sizes {
+    tab.resize(width, height)
+    parts = ".ending, .ending :is([role=img], a, button)"
+    expect count_in_view(tab, parts, width, height) == tab.count(css(parts))
+    for other in tab.bounding_boxes(css(".side .panel, .controls, .masthead button")) {
+      expect not tab.bounding_boxes(css(parts)).any(box => box.overlaps(other))
+    }
+  }
+}
+
 test "a card with a star and a count of hints fits on a phone, and covers only the comb" {
   set_time_limit(2m)
   tab = open_on_phone(true)
@@ -117,18 +128,62 @@ test "a card with a star and a count of hints fits on a phone, and covers only t
   tab.visit("/?season={season}")
   wait(1s)
   expect_all_in_view(tab)
-  for (width, height) in phone_sizes {
-    tab.resize(width, height)
-    parts = ".ending, .ending :is([role=img], a, button)"
-    expect count_in_view(tab, parts, width, height) == tab.count(css(parts))
-    for other in tab.bounding_boxes(css(".side .panel, .controls")) {
-      expect not tab.bounding_boxes(css(parts)).any(box => box.overlaps(other))
-    }
-  }
-
+  expect_card_fits(tab)
   tab.tap("See the comb")
   expect tab.count(css(".ending")) == 0
   expect_all_in_view(tab)
+}
+
+test "the tallest cards that offer the answer fit on a phone, also with its warning" {
+  set_time_limit(3m)
+  tab = open_on_phone(true)
+  (season, moves, title) = each(
+    ("12", "20,24,26,10,3,30,3,2", "A whole year of honey!"),
+    ("12", "0,0,0,0,0,0,0,0", "The blossom is over"),
+    ("gentle-0", "0,10,12,5,3", "Blue rosette!"),
+  )
+  tab.visit("/?season={season}")
+  others = List.filled_by(11, index => "\"{index + 1}\":\{\"best\":7}").join(",")
+  for hints in [100, 0] {
+    entry = "\{\"moves\":[{moves}],\"best\":8,\"unaided\":8,\"hints\":{hints}}"
+    tab.store(:unsent, diary_key, "\{\"entries\":\{{others},\"{season}\":{entry}}}")
+    wait(1s)
+    if hints == 0 { tab.tap("Show the answer") }
+    expect tab.is_visible(title) and tab.is_visible(css(".ending [role=alert]")) == (hints == 0)
+    expect_card_fits(tab)
+  }
+}
+
+test "on a phone, each of season 12's seven answering combs can be scrolled to, and never sideways" {
+  set_time_limit(4m)
+  (width, height) = phone_sizes[each(0..phone_sizes.size)]
+  tab = open_on_phone(true)
+  tab.store(:unsent, diary_key, `{"entries":{"12":{"moves":[0,0,0,0,0,0,0,0],"hints":9}}}`)
+  wait(1s)
+  expect_card_fits(tab)
+  tab.resize(width, height)
+  tab.tap("Show the answer")
+  wait(1s)
+  (captions, figures) = (tab.texts(css("figcaption")), tab.texts(css("figure")))
+  expect captions.map(caption => Text(caption.cut(':').0)).join(" ")
+    == "March April May June July August September"
+  expect captions[0] == "March: 7 lime"
+  expect captions.count(caption => caption.ends_with(" fills an order")) == 4
+  expect count_in_view(tab, ".answer", width, height) == 1
+  expect not tab.overflows_horizontally(css("html, .answer, .answer :is(ol, figure)"))
+  frame = tab.bounding_box(css(".answer"))
+  for number in 1..=7 {
+    item = ".answer li:nth-child({number})"
+    tab.scroll_by(css(".answer"), 0.0, tab.bounding_box(css(item)).y - frame.y - 20.0)
+    wait(1s)
+    box = tab.bounding_box(css(item))
+    expect frame.y <= box.y and box.y + box.height <= frame.y + frame.height
+    expect tab.bounding_box(css("{item} .rim")).width > 200.0
+  }
+
+  tab.reload()
+  tab.tap("Show the answer")
+  expect tab.texts(css("figure")) == figures
 }
 
 test "a look ahead that names three orders fits on a phone" {
