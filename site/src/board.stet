@@ -34,7 +34,12 @@ pub view Board() {
         <picture.Paths frame={@comb.frame} blossom={flow.blossom} taken={flow.taken}/>
         <motion.Leaving shown={flow}/>
       } else {
-        <picture.Patches comb={@comb} orders={play.game.ready_orders()} has_tracks has_bees={play.game.next_blossom() is not none}/>
+        <picture.Patches
+          comb={@comb}
+          orders={play.game.ready_orders()}
+          has_tracks
+          has_bees={play.game.next_blossom() is not none}
+        />
         <picture.Outline frame={@comb.frame} cells={play.aimed_patch}/>
         <picture.Outline frame={@comb.frame} cells={hints.patch} is_dashed/>
         <picture.Paths

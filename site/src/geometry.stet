@@ -100,10 +100,13 @@ pub fn track_end(frame: Frame, path: Path) -> Point {
 // How far the middle of the rim is outside the outer cells' walls.
 pub const wall_to_rim = 5.0
 
-// A line through each of a path's cells to its end, from its gate, or from the rim if it has no bee.
+// A line from a path's bee, or else from the rim, through each of its cells, to its end.
 pub fn track(frame: Frame, path: Path, has_bee: Bool) -> Text {
   var points = stops(frame, path).reversed() + [track_end(frame, path)]
-  if not has_bee { points[0] = points[1].toward(points[0], 0.5 + wall_to_rim / cell_width) }
+  if not has_bee {
+    points[0] = points[1].toward(points[0], 0.5 + wall_to_rim / cell_width)
+  }
+
   "M {points.map(point => point.pair()).join(" L ")}"
 }
 
