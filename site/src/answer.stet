@@ -42,6 +42,9 @@ live is_offered = play.game.is_over()
   and not (play.game.is_won() and rosette_for(play.game.harvests.size, play.season.par()) == :gold)
 
 fn ask() {
+  // By the claims on `Diary.count_hint`, this changes no harvest and earns no rosette.
+  claim never uses Storage.set except [saves.count_hint]
+
   // A frozen tab may still have a card for a game that has gone.
   saves.catch_up()
   if not @is_offered { return }
