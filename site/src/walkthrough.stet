@@ -37,9 +37,6 @@ pub fn turns_of(season: Season) -> List<Turn> {
   for month, cell in season.solution {
     invariant identical(start.after_all(season.solution[..month]), some(game.position()))
     invariant game.harvests.size == month and turns.size == month
-    invariant every at, turn in turns {
-      turn.comes_after(start, season.solution[..at]) and turn.patch[0] == season.solution[at]
-    }
 
     proof carries_on(start, season.solution[..month], season.solution[month..])
     proof carries_on(start, season.solution[..month], [cell])

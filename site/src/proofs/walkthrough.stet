@@ -25,8 +25,6 @@ proof fn any_pick_will_do(
     last = count - 1
     any_pick_will_do(start, turns, moves, picks, last)
     one_pick_will_do(start, turns[last], moves[..last], picks[..last], picks[last])
-    prove moves[..count] == moves[..last] + [turns[last].patch[0]]
-    prove picks[..count] == picks[..last] + [picks[last]]
   }
 }
 
