@@ -4,7 +4,7 @@ A puzzle in a web page. You keep bees, and have one short season to fill orders 
 
 Click a patch of the comb to harvest it. The bees slide the rest inward along the arrows, and fill the gaps with the calendar's next blossom. Use that to merge scattered patches until one is exactly the size of an order. Point at a patch to see first what it would leave. On a touch screen, one tap looks and a second harvests. The arrow keys and Enter work too.
 
-There are twelve chosen seasons, a comb of the day, and wild combs in three grades. Each has an address that you can send to a friend. Hints come in steps, and a win without one earns a star. Your games are saved in the browser.
+There are twelve chosen seasons, a comb of the day, and wild combs in three grades. Each has an address that you can send to a friend. Hints come in steps, and a win without one earns a star. If a season ends without gold, its card can show you the answer. Your games are saved in the browser.
 
     stet run --watch    # serves it at http://127.0.0.1:8080
     stet test           # runs the tests, some of them in Chromium
@@ -64,14 +64,14 @@ These must always hold:
 The rest of the rules:
 
 - The losing card and a blue rosette's card have "Show the answer", in daily and wild combs too. A gold rosette's card doesn't. That goes by the game on the card, and not by the season's best.
-- It leads to "One way to gold", which has a small comb for each harvest of a shortest way from the season's start. Each is the comb before that harvest, with the patch outlined, and a caption such as "May: 4 lime fills an order". A season always shows the same way.
+- It leads to "One way to gold", which has a small comb for each harvest of a shortest way from the season's start. Each is the comb before that harvest, with the patch outlined, and a caption such as "May: 4 lime fills an order". Only that patch's number is ringed, if it fills an order. A season always shows the same way.
 - If the season has had no hint, the answer counts as its first. Unless there's a gold star already, a press first only warns, on the card. That warning and Hint's don't stand in for each other, and a double click or a held key is one press.
 - Close or Escape returns to the card. Any change to the game or the season, as by Back or in another tab, takes the answer or its warning away, and so does a reload.
 - On a phone the dialog may scroll down, but never sideways.
 
 ## The comb and its card
 
-- Each path is drawn as one unbroken track, from its bee to a marked inner end, with its arrows. Once the last month is used and the bees have gone, the tracks and arrows end at the rim. The look ahead and the list's small combs have no bees or arrows, and so no tracks.
+- Each path is drawn as one unbroken track, from its bee to a marked inner end, with its arrows. Once the last month is used and the bees have gone, the tracks and arrows end at the rim. The look ahead and the small combs of the list and the answer have no bees or arrows, and so no tracks.
 - A season in which no patch fits an order opens with "Nothing fits yet. Harvest to merge patches."
 - "See the comb" or Escape puts the ending card away. It returns after a reload, or when the game next ends, and a season that has ended shows its card whenever it's opened. An Escape that closes a dialog or a toast leaves the card alone.
 
@@ -122,6 +122,8 @@ These are proved, for every comb and every call that returns:
 | A hinted harvest begins a shortest way to win. A hint says "The orders can't all be filled from here" just when that's so, and goes back no further than it must. | `hint_for`, `Season.advise` |
 | A hint finds a way to gold just when there is one, and otherwise names the harvest before which there was one and after which there's none. The order and month that it names are the next that its shortest way fills. | `hint_for` |
 | Only a hint's third step gives a cell, which is that same way's first. | `Hint.cell` |
+| The answer has a comb and one whole patch for each harvest. Taking those patches in order from the start, by any of their cells, meets just those combs and wins gold. Each yields what the answer says, and fills an order just when it says so. | `turns_of`, `following_wins_gold` |
+| Asking for the answer writes to storage only by counting a hint. | `ask` in answer.stet |
 | The months are said to be too few for the orders only when the game is lost. | `short_of_time_is_lost` |
 
 "A way to win" means any moves at all, played by the rules in position.stet. That short file is the one to read against the brief, with `Comb.is_patch` and `Comb.is_repacked`.
@@ -131,10 +133,11 @@ Two things rest on a check, and it's proved that the check can't be skipped:
 - The twelve chosen seasons' solutions are written by hand. The build replays each, searches for a shorter one, and stops if either goes wrong.
 - Whenever a frame is made, it's checked that every cell is on one path, and that each step along a path goes to a touching cell that's no further from the center.
 
-Apart from that one claim about storage, the proofs stop at the rules' functions. They say nothing of how long a search takes. These are only tested:
+Apart from those two claims about storage, the proofs stop at the rules' functions. They say nothing of how long a search takes. These are only tested:
 
 - The page hands those functions the right season, game and name, and the diary survives the browser's storage. The tests check where it's saved, and a real crash has only been tried by hand.
 - Each step is counted as it's shown, the warning comes first and gives nothing away, and any change takes them away. So it's proved that no star follows a counted hint, and only tested that every hint is counted.
+- The answer's dialog draws those combs, outlines and captions, and only the right cards offer it. It warns and is counted in a season with no hint, and opening and closing it leaves the game and its rosette alone.
 - Putting a hint into words. In seasons 1 to 3, that's compared with trying every move, in every game that still has a way.
 - Saving a game or a hint changes the stored diary only by `Diary.record` or `Diary.count_hint`, and the sound's switch leaves it alone. A test presses every control and shortcut, and reads the diary back after each.
 - Picking the readable entries out of damaged text, telling the player, and keeping that text.
@@ -143,7 +146,7 @@ Apart from that one claim about storage, the proofs stop at the rules' functions
 - An address keeps its puzzle from one version to the next. choice.tests pins the twelve seasons and about 200 wild and daily combs, and two of those are read back from the page. A change that altered only others would get through.
 - The page shows what the rules say: the comb, its numbers, the calendar, the jars, the look ahead, the stars, the tracks and the animation. On all seven shapes, a test moves the honey by the drawn arrows alone, and has to get the comb that the page shows next.
 - The mouse, touch and keys, double clicks, held keys, the Undo button, putting the card away and two tabs at once. That includes where the focus goes, and that no key or tap harvests a patch that wasn't shown.
-- The layout, on six sizes of screen. The three phones are tried in the twelve seasons and three other combs, in Chromium's fonts. The warning and each of a hint's steps are tried in season 12.
+- The layout, on six sizes of screen. The three phones are tried in the twelve seasons and three other combs, in Chromium's fonts. The warning and each of a hint's steps are tried in season 12, and so is the answer.
 
 Nothing tests what the chimes sound like, and the page hasn't been tried with a screen reader.
 
@@ -154,11 +157,11 @@ It's all in site/src.
 | Part | Files |
 |-|-|
 | The rules | hex, frame, shapes, honey, comb, game, position |
-| Seasons | season, solver, advice, almanac, wild, choice, diary |
-| Lemmas | proofs/comb, proofs/game, proofs/solver |
+| Seasons | season, solver, advice, walkthrough, almanac, wild, choice, diary |
+| Lemmas | proofs/comb, proofs/game, proofs/solver, proofs/walkthrough |
 | Drawing and wording | geometry, flow, words |
 | The page's state | play, saves, hints, motion, sound, focus |
-| Views | app, board, picture, forecast, calendar, orders, controls, ending, picker, help, commands, meadow, art |
+| Views | app, board, picture, forecast, calendar, orders, controls, ending, answer, picker, help, commands, meadow, art |
 
 The page uses Stet's look, icons, dialogs, toasts and shortcuts. It leaves out three parts that might have fitted:
 
@@ -166,4 +169,4 @@ The page uses Stet's look, icons, dialogs, toasts and shortcuts. It leaves out t
 - widgets/list_keys moves along a row or a column, and the comb's keys have to move over hexagons.
 - widgets/tooltips would cover the cells that you're comparing, so the look ahead has a panel of its own.
 
-The notice of a damaged diary is in the page's top bar and isn't a toast, since it stays until the next save and a toast would cover a phone's buttons.
+The notice of a damaged diary is in the page's top bar and isn't a toast, since it stays until the next save and a toast would cover a phone's buttons. The answer's warning is on the card and isn't a `dialog.confirm`, so that it works as Hint's does, by a second press.
