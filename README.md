@@ -97,9 +97,11 @@ The rest of the rules:
 
 ## The rules that it keeps
 
-These are proved, for every comb and every call that returns:
+### Proved
 
-| Rule | Where |
+These hold for every comb, whenever the code gives a result. They don't say how long that takes, and what the page then draws and says is only tested.
+
+| Playing | Where |
 |-|-|
 | A harvest takes the whole connected patch of one honey, and nothing else. | `Comb.is_patch`, `Game.harvest` |
 | It yields exactly one measure for each cell. | `Game.harvest` |
@@ -107,44 +109,57 @@ These are proved, for every comb and every call that returns:
 | Every gap is filled with that month's blossom from the calendar. | `Game.harvest` |
 | A harvest is refused just when the game is over or there's no such cell, and then nothing changes. | `Game.harvest` |
 | A game is won just when each order has had a harvest of exactly its honey and amount. | `Game.is_won` |
-| A game's comb, its yields and its open orders are those that its harvests leave, so its puzzle and its moves settle it. | the claims on `Game`, `moves_settle_game` |
+| The same moves in the same season always give the same comb, yields and open orders. | the claims on `Game`, `moves_settle_game` |
 | Going back gives the game as it was, and looking ahead gives the game that the harvest would. | `Game.rewound`, `Game.after` |
 | An order counts as ready just when some harvest would fill it now. The first harvest that fits an order is the one that fills it. | `Game.ready_orders`, `Game.month_filled`, `Game.fills_order` |
-| A game that's put in the diary comes back just as it was. Saved moves give a fresh game only if the rules refuse them. | `reloads_as_saved`, `Diary.game` |
-| Salvaging keeps each season's best result, best star and highest count among the entries that were read, and makes nothing up. A sound diary is read as it is. | `Diary.of`, `Diary.read` |
-| Saving never loses or worsens a best result that was read, and only a win sets one. Every other season's moves and result are left alone. | the claims on `Diary`, `Diary.record` |
-| Saving a game earns a star just when it's a win and the season's count is zero. No save loses or worsens a star, or lowers a count, and once the count is above zero the star never changes. | the claims on `Diary`, `Diary.record` |
-| A star is gold just when its win took no more harvests than a gold rosette allows. | `Diary.star` |
-| Counting a hint adds one to that season's count, and leaves its rosette, its star, any moves that the rules allow and every other season alone. | `Diary.count_hint` |
-| None of the page's own code writes to the browser's storage, apart from saving a game, counting a hint and the sound's switch. | the claim in app.stet |
-| From any game, the search finds a way to win if there is one, and no way is shorter. | `shortest_finish` |
+| The months count as too few for the orders only when the game can't be won. | `short_of_time_is_lost` |
+
+| Solutions, hints and the answer | Where |
+|-|-|
 | Every season has a solution, and a win earns gold just when it can't be done in fewer harvests. | the claims on `Season`, `gold_is_fewest` |
-| A hinted harvest begins a shortest way to win. A hint says "The orders can't all be filled from here" just when that's so, and goes back no further than it must. | `hint_for`, `Season.advise` |
-| A hint finds a way to gold just when there is one, and otherwise names the harvest before which there was one and after which there's none. The order and month that it names are the next that its shortest way fills. | `hint_for` |
-| Only a hint's third step gives a cell, which is that same way's first. | `Hint.cell` |
-| The answer has a comb and one whole patch for each harvest. Taking those patches in order from the start, by any of their cells, meets just those combs and wins gold. Each yields what the answer says, and fills an order just when it says so. | `turns_of`, `following_wins_gold` |
-| Asking for the answer writes to storage only by counting a hint. | `ask` in answer.stet |
-| The months are said to be too few for the orders only when the game is lost. | `short_of_time_is_lost` |
+| From any game, the search finds a shortest way to win, if there's a way at all. | `shortest_finish` |
+| A hint offers to go back just when the game can't be won, and goes back no further than it must. Otherwise it follows a shortest way to win. | `hint_for`, `Season.advise` |
+| That way wins gold if gold can still be won. If it can't, the hint names the harvest that lost it. | `hint_for` |
+| The order and month that a hint names are the next that its way fills. | `hint_for` |
+| Only a hint's third step picks a patch to outline, which is the first that its way takes. | `Hint.cell` |
+| The answer has a comb and one whole patch for each harvest. Taking those patches in order from the start, by any of their cells, gives just those combs and wins gold. Each yields what the answer says, and fills an order just when it says so. | `turns_of`, `following_wins_gold` |
 
 "A way to win" means any moves at all, played by the rules in position.stet. That short file is the one to read against the brief, with `Comb.is_patch` and `Comb.is_repacked`.
+
+The diary is the record of your games, rosettes, stars and hints. The rules below are proved of the copy that one tab holds in memory. **It isn't proved that a change reaches the browser's storage, or is still there after a reload.** A win can be lost if a save fails, or if two tabs save at once, and REVIEWS.md has the cases.
+
+| The diary | Where |
+|-|-|
+| A game that's put in the diary comes back just as it was, and its moves are dropped only if the rules refuse them. | `reloads_as_saved`, `Diary.game` |
+| Only a win sets a season's best result. Recording a game leaves every other season alone. | `Diary.record` |
+| Recording a game earns a star just when it's a win and the season's count of hints is zero. Once the count is above zero, the star never changes. | the claims on `Diary`, `Diary.record` |
+| A star is gold just when its win took no more harvests than a gold rosette allows. | `Diary.star` |
+| Counting a hint adds one to that season's count. It changes no rosette, star or playable game. | `Diary.count_hint` |
+| Recording a game or counting a hint never loses or worsens a best result or a star, and never lowers a count. | the claims on `Diary` |
+| A sound diary is read as it is. From the readable entries of a damaged one, salvage keeps each season's best result, best star and highest count, and makes nothing up. | `Diary.read`, `Diary.of` |
+
+It's also proved that the page's own code writes to storage only when it saves a game, counts a hint or switches the sound (the claim in app.stet). Asking for the answer writes only when it counts a hint (`ask` in answer.stet). What those writes contain is only tested.
+
+### Checked
 
 Two things rest on a check, and it's proved that the check can't be skipped:
 
 - The twelve chosen seasons' solutions are written by hand. The build replays each, searches for a shorter one, and stops if either goes wrong.
-- Whenever a frame is made, it's checked that every cell is on one path, and that each step along a path goes to a touching cell that's no further from the center.
+- Whenever a comb's paths are laid out, it's checked that every cell is on one path, and that each step along a path goes to a touching cell that's no further from the center.
 
-Apart from those two claims about storage, the proofs stop at the rules' functions. They say nothing of how long a search takes. These are only tested:
+### Only tested
 
-- The page hands those functions the right season, game and name, and the diary survives the browser's storage. The tests check where it's saved, and a real crash has only been tried by hand.
-- Each step is counted as it's shown, the warning comes first and gives nothing away, and any change takes them away. So it's proved that no star follows a counted hint, and only tested that every hint is counted.
-- The answer's dialog draws those combs, outlines and captions, and only the right cards offer it. It warns and is counted in a season with no hint, and opening and closing it leaves the game and its rosette alone.
+- The page gives the rules the right season and game, and files each result under the right season.
+- The diary is written to the browser's storage and read back. The tests check where it's saved, and a real crash has only been tried by hand.
+- A hint's steps come in order and each is counted as it's shown, the warning comes first and gives nothing away, and any change takes them away. So it's proved that no star follows a counted hint, and only tested that every hint is counted.
+- The answer's dialog draws the right combs, outlines and captions, and only the right cards offer it. It warns and is counted in a season with no hint, and opening and closing it leaves the game and its rosette alone.
 - Putting a hint into words. In seasons 1 to 3, that's compared with trying every move, in every game that still has a way.
 - Saving a game or a hint changes the stored diary only by `Diary.record` or `Diary.count_hint`, and the sound's switch leaves it alone. A test presses every control and shortcut, and reads the diary back after each.
 - Picking the readable entries out of damaged text, telling the player, and keeping that text.
 - Each of the seven shapes fills its hexagon, with one cell in each place.
 - Making a wild comb comes to an end. Besides the tests' sample, one run by hand grew every comb that the page's buttons can pick, and each day's up to 2100.
 - An address keeps its puzzle from one version to the next. choice.tests pins the twelve seasons and about 200 wild and daily combs, and two of those are read back from the page. A change that altered only others would get through.
-- The page shows what the rules say: the comb, its numbers, the calendar, the jars, the look ahead, the stars, the tracks and the animation. On all seven shapes, a test moves the honey by the drawn arrows alone, and has to get the comb that the page shows next.
+- The page shows what the rules say: the comb, its numbers, the calendar, the jars, the look ahead, the rosettes, the stars, the tracks and the animation. On all seven shapes, a test moves the honey by the drawn arrows alone, and has to get the comb that the page shows next.
 - The mouse, touch and keys, double clicks, held keys, the Undo button, putting the card away and two tabs at once. That includes where the focus goes, and that no key or tap harvests a patch that wasn't shown.
 - The layout, on six sizes of screen. The three phones are tried in the twelve seasons and three other combs, in Chromium's fonts. The warning and each of a hint's steps are tried in season 12, and so is the answer.
 
