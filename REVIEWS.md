@@ -43,3 +43,39 @@ I tried each of these. README.md names all but the first.
 - Two cards on eleven more sizes of screen, from 320x568 up. No button was covered, and nothing scrolled sideways.
 
 Not tried: other browsers, a real phone, a screen reader and the sound.
+
+## 2027-01-09, a second look, at f124c03
+
+The code hasn't changed since the review above, so its four bugs stand. I drove the released page in Chromium, and looked where that review didn't.
+
+### Bugs, worst first
+
+1. **A diary with no object of entries can pass as sound, so every rosette and star goes without a word.**
+   - Input: the diary is `{"entrees":{"1":{"moves":[],"best":3,"unaided":3},"2":{"moves":[],"best":4,"unaided":4}}}`, which has one wrong letter. Open season 1, press H twice and harvest 9. `{"entries":null}` and `{}` do the same.
+   - Right: README.md says that text which "has no object of entries is no diary at all". So the page says "Some of your saved play couldn’t be read.", goes back to an earlier release's diary if there is one, and copies the text to "a-year-of-honey.diary.unread" at the first save. It does say so and make the copy for the text `null`.
+   - Seen: no notice, no rosettes, and no ".unread" key after the save. With `{}`, an earlier release's `{"entries":{"1":{"best":3}}}` was passed over too, and the list had no rosette. The first two texts were left under a key that ends in ".replaced", which neither the page nor README.md mentions.
+   - A wrong letter inside an entry is as silent. `"bfst":3` loses that season's rosette, and `"himts":3` puts its count back to zero.
+2. **A slow double tap on "Back to September" presses Start over, and the whole game is lost.**
+   - Input: on a 390x800 touch screen, the diary is `{"entries":{"12":{"moves":[20,24,26,10,3,30,0,0],"hints":1}}}`. Open season 12 and tap Hint. Then tap twice at one spot, 20 pixels inside the left end of "Back to September", with the finger coming down 0.46 s apart.
+   - Right: the first six harvests stay, as after one tap. That's Hint's button, and README.md says that "clicks or taps that the browser counts as a double or triple click are one press". Start over can't be undone, and wasn't under the finger when the double tap began.
+   - Seen: the first tap went back, and Start over slid under the finger. The browser counted the second as a double click (`detail` was 2), and the saved moves became `[]`, in 4 tries of 4. Slower taps, which it counts as two, lose the game too, as they do on season 1's "Back to June" after 9, 10 and 10. Taps under 0.4 s apart were safe, and so was a mouse's double click.
+
+### Gaps, for the owner to decide
+
+- "Solved today. Play it again", in the list, doesn't start the comb again. If the won game is still saved, it opens the gold card, whose "More combs" leads back to the list. Start over is the way to play it.
+- In a window just over 736 pixels wide and not upright, the comb is smaller than on a phone. Season 12's is 165 pixels wide at 740x700, where the look ahead's is 198, and it's 202 at 768x730. A narrower window of 683x650 gives it 276.
+- The shortcuts go by the letter, so with a Russian layout the U key doesn't undo. Caps Lock is fine.
+
+### Tried, and found right
+
+- About 2,000 random clicks, taps, keys, Backs and Forwards in two tabs, some during the animation. There was no error, no count fell, and no patch was hinted or answer shown with a count of zero. At 81 points the page matched a freshly opened tab. None of those games was won.
+- A tab left open from the release before stars (bc1ec8f). It says that it can't save, and erases no newer star or count.
+- Killing the browser after a hint, and after carrying over an earlier diary. Killing it after a win, and then opening two tabs at once. Everything came back.
+- The captions in the ticket's cases 1 to 5, the tracks in case 3, and case 6's stars on a phone.
+- Very quick taps on the comb, a long press, two fingers, and turning the phone between taps. Held Enter and Escape, and opening the list during the last harvest's animation.
+- The comb of the day in three time zones and four locales, the copied link, a site in a subfolder, and clearing the site's data during play.
+- The chimes' notes are scheduled, and the switch in another tab stops them.
+- Dark mode and forced colors. On 15 sizes of window, pointing never moved the comb, and Hint stayed under the mouse through its steps.
+- A diary of 5,000 seasons, with which a harvest took 0.05 s.
+
+Not tried: other browsers, a real phone, a screen reader, and listening to the sound.
