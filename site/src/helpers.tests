@@ -23,6 +23,8 @@ pub const warning: List<Text> = [
   "Press Hint again to take one.",
 ]
 
+pub const unsaved_notice = "Your play isn’t being saved."
+
 pub fn saved_diary(tab: BrowserTab) -> Diary {
   Diary.read(tab.stored(:unsent, diary_key) else "") else Diary()
 }
@@ -39,6 +41,15 @@ pub fn drawn_honey(tab: BrowserTab, picture: Str = ".board") -> Text {
   }
 
   letters
+}
+
+// The names of the card's rosette and star, and what it says of hints.
+pub fn card(tab: BrowserTab) -> List<Text> {
+  awards = List.filled_by(
+    tab.count(css(".ending [role=img]")),
+    at => tab.name_of(css(".ending [role=img]:nth-child({at + 1})")),
+  )
+  awards + tab.texts(css(".ending .hints"))
 }
 
 // What the list of seasons shows, as in "1 gold".

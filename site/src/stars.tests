@@ -1,20 +1,11 @@
 // Only a win made before its season's first hint earns a star.
 import test_tabs { BrowserTab, css, open_tab }
 import ./choice { Choice }
-import ./helpers { diary_key, harvest, rosettes, stars, status, warning }
+import ./helpers { card, diary_key, harvest, rosettes, stars, status, warning }
 
 with test_tabs
 
 const notice = "Some of your saved play couldn’t be read."
-
-// The names of the card's rosette and star, and what it says of hints.
-fn card(tab: BrowserTab) -> List<Text> {
-  awards = List.filled_by(
-    tab.count(css(".ending [role=img]")),
-    at => tab.name_of(css(".ending [role=img]:nth-child({at + 1})")),
-  )
-  awards + tab.texts(css(".ending .hints"))
-}
 
 fn press_hint(tab: BrowserTab, times: Int) {
   for _ in 0..times { tab.click("Hint") }
