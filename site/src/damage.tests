@@ -1,6 +1,6 @@
 import json
 import test_tabs { BrowserTab, TabStorageArea, css, open_tab }
-import ./helpers { diary_key, harvest, rosettes, status }
+import ./helpers { diary_key, harvest, rosettes, status, unsaved_notice }
 
 with test_tabs
 
@@ -122,4 +122,16 @@ test "a hint's save keeps the damaged text and mends the diary, as any save does
   expect not tab.is_visible(notice) and tab.stored(:unsent, unread_key) == text
   expect tab.stored(:unsent, diary_key)
     == `{"entries":{"1":{"moves":[],"best":3,"unaided":4,"hints":3}}}`
+}
+
+test "the notice of unsaved play takes the place of this one" {
+  tab = open_with(one_bad_entry, season: "4")
+  expect tab.is_visible(notice)
+  tab.set_storage_full(true)
+  harvest(tab, [0])
+  expect tab.is_visible(unsaved_notice) and not tab.is_visible(notice)
+  tab.set_storage_full(false)
+  harvest(tab, [0])
+  expect not tab.is_visible(unsaved_notice) and not tab.is_visible(notice)
+  expect tab.stored(:unsent, unread_key) == one_bad_entry
 }

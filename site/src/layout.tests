@@ -1,5 +1,5 @@
-import test_tabs { BrowserTab, css, open_blank_tab, wait }
-import ./helpers { cell, diary_key, screen_sizes, status, warning }
+import test_tabs { BoundingBox, BrowserTab, css, open_blank_tab, wait }
+import ./helpers { cell, diary_key, screen_sizes, status, unsaved_notice, warning }
 
 with test_tabs
 
@@ -89,6 +89,37 @@ test "the longest messages, and the notice of a damaged diary, fit on a phone to
   for _ in 0..2 { tab.press("h") }
   expect tab.is_visible(button)
   expect_all_in_view(tab)
+}
+
+const played_with = ".board, .heading, .panel, .controls p, .buttons button, .masthead button"
+
+test "at any size, the notice of unsaved play is at the top, and covers and moves nothing" {
+  set_time_limit(3m)
+  tab = open_on_phone(false)
+  tab.set_dark_mode(each(false, true))
+  tab.visit("/?season=1")
+  sizes = phone_sizes[..] + screen_sizes + [(737, 600), (768, 730), (900, 600), (1280, 800)]
+  var places = List<List<BoundingBox>>()
+  for is_full in [true, false] {
+    tab.set_storage_full(is_full)
+    tab.press("r")
+    tab.press_in(cell(9), "enter")
+    wait(3s)
+    expect tab.is_visible(unsaved_notice) == is_full
+    for at, (width, height) in sizes {
+      tab.resize(width, height)
+      boxes = tab.bounding_boxes(css(played_with))
+      if not is_full {
+        expect boxes == places[at]
+        continue
+      }
+
+      places.push(boxes)
+      expect count_in_view(tab, ".masthead .notice", width, height) == 1
+      expect not boxes.any(box => box.overlaps(tab.bounding_box(css(".notice"))))
+      expect not tab.overflows_horizontally(css("html, .notice"))
+    }
+  }
 }
 
 test "season 12 fits on a phone during the warning and each step of a hint" {
