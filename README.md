@@ -50,7 +50,7 @@ The rest of the rules:
 
 Limits:
 
-- While the browser can't save, Hint and the answer still work. The page says that the save failed, and that tab counts the hint and saves it when it next can. But a reload before then forgets the hint, along with all other unsaved play, and so a star can be earned after it.
+- While the browser can't save, Hint and the answer still work. That tab counts the hint and saves it when it next can. But a reload before then forgets the hint, along with all other unsaved play, and so a star can be earned after it.
 - An older diary keeps its games and rosettes, with no stars and counts of zero. So its wins have no star until they're won again, and hints that were taken before this release don't stand in the way of one.
 - A count is only as safe as the diary. It can be lost with an entry that can't be read, a save that fails, or two tabs that save within a few milliseconds of each other.
 
@@ -85,6 +85,11 @@ The rest of the rules:
 - A dialog or a toast that's only closed gives the focus back to where it came from, as browsers do. It goes to the comb if there's no such place.
 - At 375x667, 390x800 and 844x390, all that a season is played with shows without scrolling, and the comb is over 240 pixels wide. A short screen leaves out the season's note, and a smaller one may scroll.
 - The diary is kept where it outlasts a crash of the browser. One from an earlier release is carried over at the first save, and the old copy isn't updated after that.
+
+## When a save fails
+
+- The top of the page says "Your play isn’t being saved." for as long as the tab has unsaved play. That has no button, covers and moves nothing, and takes the place of a damaged diary's notice.
+- The sound's switch has no notice.
 
 ## A damaged diary
 
@@ -184,4 +189,4 @@ The page uses Stet's look, icons, dialogs, toasts and shortcuts. It leaves out t
 - widgets/list_keys moves along a row or a column, and the comb's keys have to move over hexagons.
 - widgets/tooltips would cover the cells that you're comparing, so the look ahead has a panel of its own.
 
-The notice of a damaged diary is in the page's top bar and isn't a toast, since it stays until the next save and a toast would cover a phone's buttons. The answer's warning is on the card and isn't a `dialog.confirm`, so that it works as Hint's does, by a second press.
+The notices of unsaved play and of a damaged diary are in the page's top bar and aren't toasts, since they stay until a save works and a toast would cover a phone's buttons. The answer's warning is on the card and isn't a `dialog.confirm`, so that it works as Hint's does, by a second press.

@@ -25,7 +25,8 @@ dialog { color: inherit; background: var(--paper); }
 dialog > header { display: flex; align-items: center; justify-content: space-between; }
 dialog > header h2 { margin: 0; font-size: 1.5rem; }
 
-:is(button, .button):not(.primary, .ghost) {
+/* Stet's own notices lie outside the page, and have other colors. */
+:where(.page) :is(button, .button):not(.primary, .ghost) {
   color: inherit;
   background: var(--paper);
   box-shadow: 0 0 0 1px light-dark(#dcc186, #5c4930), 0 2px 0 1px light-dark(#dcc186, #5c4930);

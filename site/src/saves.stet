@@ -1,4 +1,4 @@
-// Keeps the diary in the browser, and tells the player if any of it can't be read.
+// Keeps the diary in the browser, and tells the player if any of it can't be read or saved.
 import page { StorageArea }
 import storage
 import widgets/toasts
@@ -12,20 +12,28 @@ const notice = "Some of your saved play couldn’t be read."
 // Only `:unsent` outlasts a browser's crash. Earlier releases saved in `:local`, and that diary
 // stands in until the first save here.
 live earlier = storage.slot(diary_key, Diary(), from_text: Diary.read)
-live saved = storage.slot(diary_key, @earlier.value, from_text: Diary.read, area: :unsent)
+
+live saved =
+  storage.slot(diary_key, @earlier.value, from_text: Diary.read, area: :unsent, shows_notice: false)
+
 pub live diary = @saved.value
 
 // Saved text that the next save would lose some of.
 data Damage { area: StorageArea, text: Text }
 
-// The notice shows for as long as there's any.
+// What the top of the page has told the player of.
 var damage: List<Damage> = []
-live other_tabs = storage.watch(diary_key, on.outside_change: @damage = find_damage())
+live other_tabs = storage.watch(diary_key, on.outside_change: tell_of_damage())
 
 task check_season {
   restart on play.choice
 
-  @damage = find_damage()
+  tell_of_damage()
+}
+
+// While the notice of unsaved play is in the way, it's left to the next save that works to tell.
+fn tell_of_damage() {
+  if not @saved.has_failed { @damage = find_damage() }
 }
 
 fn find_damage() -> List<Damage> {
@@ -44,32 +52,34 @@ fn find_damage() -> List<Damage> {
 
 // Saves the open season's game.
 pub fn record(game: Game) {
-  keep_damaged_text()
   name = play.choice.name()
-  @saved.change(it => it.record(name, game))
-  @damage = find_damage()
+  save(() => @saved.change(it => it.record(name, game)))
 }
 
 // Adds one to the open season's count of hints.
 pub fn count_hint() {
-  keep_damaged_text()
   (name, puzzle) = (play.choice.name(), copy play.season.puzzle)
-  @saved.change(it => it.count_hint(name, puzzle))
-  @damage = find_damage()
+  save(() => @saved.change(it => it.count_hint(name, puzzle)))
 }
 
 // Takes in any save by another tab that this one didn't hear of.
 pub fn catch_up() { @saved.read_again() }
 
-fn keep_damaged_text() {
-  for found in find_damage() {
-    // A frozen tab misses other tabs' writes, and this save mends the damage before the notice
-    // shows.
-    if not @damage.has(found) { toasts.show(notice, kind: :warning, duration: 0s) }
-    _ = Storage.set(found.area, "{diary_key}.unread", found.text)
-  }
+fn save(write: fn()) {
+  found = find_damage()
+  for it in found { _ = Storage.set(it.area, "{diary_key}.unread", it.text) }
+  write()
+  if @saved.has_failed { return }
+
+  // This has mended any damage that the top of the page never told of, as in a frozen tab.
+  if not found.all(it => @damage.has(it)) { toasts.show(notice, kind: :warning, duration: 0s) }
+  @damage = find_damage()
 }
 
 pub view Notice() {
-  if not @damage.is_empty() { <p class="notice alert warning" role="alert">{notice}</p> }
+  if @saved.has_failed {
+    <p class="notice alert warning" role="alert">"Your play isn’t being saved."</p>
+  } else if not @damage.is_empty() {
+    <p class="notice alert warning" role="alert">{notice}</p>
+  }
 }

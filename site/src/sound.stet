@@ -7,7 +7,7 @@ import storage
 const scale = [0, 2, 4, 7, 9, 12, 14, 16, 19, 21]
 const lowest_hertz = 392.0
 
-live is_on = storage.slot("a-year-of-honey.sound", true)
+live is_on = storage.slot("a-year-of-honey.sound", true, shows_notice: false)
 
 // A browser allows sound only after a click or a key press, so this is made for the first note.
 var audio: AudioContext? = none
