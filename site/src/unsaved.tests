@@ -1,6 +1,6 @@
 // Play that the browser refuses to save.
 import test_tabs { BrowserTab, css, open_tab }
-import ./helpers { harvest, rosettes, stars, unsaved_notice }
+import ./helpers { card, harvest, rosettes, stars, unsaved_notice }
 
 with test_tabs
 
@@ -40,4 +40,65 @@ test "the sound's switch needs no notice" {
   tab.click("Sound")
   expect tab.attribute("Sound", "aria-checked") == "false"
   expect not tab.is_visible(unsaved_notice) and not tab.is_visible("Dismiss")
+}
+
+test "a key that changes nothing leaves no unsaved play" {
+  tab = open_season("1")
+  tab.set_storage_full(true)
+  for key in ["u", "r"] { tab.press(key) }
+  expect not tab.is_visible(unsaved_notice)
+}
+
+// One of this tab's saves fails, and then storage comes back.
+fn open_after_failed_save() -> BrowserTab {
+  tab = open_season("1")
+  harvest(tab, [9])
+  tab.set_storage_full(true)
+  harvest(tab, [17])
+  tab.set_storage_full(false)
+  tab
+}
+
+fn win_two_seasons(tab: BrowserTab) {
+  expect tab.is_visible(unsaved_notice)
+  harvest(tab, [0])
+  expect not tab.is_visible(unsaved_notice)
+  tab.click("Next season")
+  harvest(tab, [5, 6, 3, 6])
+}
+
+test "a tab goes on saving after a save of its own has failed and another tab's has worked" {
+  set_time_limit(2m)
+  other = open_season("3")
+  tab = open_after_failed_save()
+  harvest(other, [6])
+  win_two_seasons(tab)
+  tab.reload()
+  expect rosettes(tab) == ["1 gold", "2 gold"] and stars(tab) == ["1 gold", "2 gold"]
+  tab.visit("/?season=3")
+  expect tab.texts(css(".calendar .past small")) == ["Took 2 clover"]
+}
+
+test "a tab with unsaved play earns no star after another tab's hint" {
+  set_time_limit(2m)
+  other = open_season("2")
+  tab = open_after_failed_save()
+  for _ in 0..2 { other.press("h") }
+  win_two_seasons(tab)
+  expect card(tab) == ["Gold rosette", "With 1 hint."]
+  tab.reload()
+  expect card(tab) == ["Gold rosette", "With 1 hint."] and stars(tab) == ["1 gold"]
+}
+
+test "an unsaved star outlasts a hint that another tab takes later" {
+  set_time_limit(2m)
+  (tab, other) = (open_season("1"), open_season("1"))
+  tab.set_storage_full(true)
+  harvest(tab, [9, 17, 0])
+  tab.set_storage_full(false)
+  for _ in 0..2 { other.press("h") }
+  tab.click("Next season")
+  harvest(tab, [5])
+  tab.visit("/?season=1")
+  expect card(tab) == ["Gold rosette", "Gold star", "With 1 hint."]
 }
