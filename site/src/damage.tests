@@ -135,3 +135,21 @@ test "the notice of unsaved play takes the place of this one" {
   expect not tab.is_visible(unsaved_notice) and not tab.is_visible(notice)
   expect tab.stored(:unsent, unread_key) == one_bad_entry
 }
+
+test "damage that turns up behind that notice is told of by the save that mends it" {
+  set_time_limit(2m)
+
+  // The last is a game that the rules refuse, in a season that's closed by the time it's replaced.
+  text = each(one_bad_entry, "\{oops", `{"entries":{"4":{"moves":[400]}}}`)
+  tab = open_with(`{"entries":{"2":{"best":4}}}`, season: "4")
+  tab.set_storage_full(true)
+  harvest(tab, [0])
+  tab.click("Seasons")
+  tab.click("5. Snail Lane")
+  tab.set_storage_full(false)
+  tab.store(:unsent, diary_key, text)
+  expect tab.is_visible(unsaved_notice) and not tab.is_visible(notice)
+  harvest(tab, [0])
+  expect not tab.is_visible(unsaved_notice) and tab.is_visible(notice)
+  expect tab.stored(:unsent, unread_key) == text and rosettes(tab).has("2 gold")
+}

@@ -115,34 +115,45 @@ fn World.expected_card(self, who: Int) -> List<Text> {
   card
 }
 
+fn World.act(edit self, who: Int, edit rng: random.Rng) {
+  if rng.below(4) == 0 { @change_season(who) }
+  match rng.below(8) {
+    0..=3 => @follow(who, rng.below(2), short: rng.below(2) * 2)
+    4 => @undo(who)
+    5 | 6 => for _ in 0..2 { @hint(who) }
+    else => @players[who].tab.click("Sound")
+  }
+
+  @expect_same()
+}
+
+// Storage fills and is freed again, while the tabs take turns.
 fn play_at_random(tabs: Int, seed: Int) {
   var world = World { players: List.filled_by(tabs, _ => Player { tab: open_tab("/?season=1") }) }
   for player in world.players { player.tab.set_reduced_motion(true) }
-  var rng = random.new(seed)
-  for _ in 0..30 {
-    who = rng.below(tabs)
-    tab = copy world.players[who].tab
-    match rng.below(14) {
-      0..=3 => {
-        world.is_full = not world.is_full
-        tab.set_storage_full(world.is_full)
-      }
-      4..=6 => world.follow(who, rng.below(2), short: max(rng.below(4) - 1, 0))
-      7 => world.undo(who)
-      8 | 9 => for _ in 0..2 { world.hint(who) }
-      10 | 11 => world.change_season(who)
-      12 => tab.click("Sound")
-      else => {
-        tab.reload()
-        world.players[who].unsaved = nothing
-      }
+  var rng = random.new(seed), who = 0
+  for round in 0..6 {
+    world.is_full = round % 2 == 0
+    world.players[0].tab.set_storage_full(world.is_full)
+    for _ in 0..if world.is_full { 1 + rng.below(2) } else { 2 } {
+      world.act(who, edit rng)
+      who = (who + 1) % tabs
     }
 
-    world.expect_same()
+    if rng.below(6) == 0 {
+      world.players[who].tab.reload()
+      world.players[who].unsaved = nothing
+      world.expect_same()
+    }
   }
 }
 
 test "a tab says so just while it has unsaved play, and saves all of it when it next can" {
   set_time_limit(3m)
   play_at_random(1, each(0..3))
+}
+
+test "whichever saves fail, no tab's play is lost to another's, and no star follows a saved hint" {
+  set_time_limit(4m)
+  play_at_random(2, each(0..8))
 }
