@@ -88,8 +88,17 @@ The rest of the rules:
 
 ## When a save fails
 
+These must always hold:
+
+- While a tab has play that isn't saved, it says so. Once it stops saying so, a reload loses no rosette, star or count from any tab, unless two saved at the same instant.
+- No win earns a star after a hint in that season has been saved, in whichever tab.
+
+The rest of the rules:
+
+- Once storage works, the tab's next harvest, undo or hint saves all of its play, and keeps what other tabs have saved.
+- Where two tabs played one season, it keeps the better rosette, the better star, the higher count of hints, and the game of the tab that saves last. A tab that only took hints there has no game of its own, and follows the other's.
 - The top of the page says "Your play isn’t being saved." for as long as the tab has unsaved play. That has no button, covers and moves nothing, and takes the place of a damaged diary's notice.
-- The sound's switch has no notice.
+- The sound's switch has no notice, and nor has Undo or Start over with no harvest to take back.
 
 ## A damaged diary
 
@@ -141,6 +150,7 @@ The diary is the record of your games, rosettes, stars and hints. The rules belo
 | A star is gold just when its win took no more harvests than a gold rosette allows. | `Diary.star` |
 | Counting a hint adds one to that season's count. It changes no rosette, star or playable game. | `Diary.count_hint` |
 | Recording a game or counting a hint never loses or worsens a best result or a star, and never lowers a count. | the claims on `Diary` |
+| Adding a tab's unsaved play to the stored diary gives each season the better result, the better star and the higher count. The game is that tab's where it played one, and is otherwise left as it was stored. | `Unsaved.over` |
 | A sound diary is read as it is. From the readable entries of a damaged one, salvage keeps each season's best result, best star and highest count, and makes nothing up. | `Diary.read`, `Diary.of` |
 
 It's also proved that the page's own code writes to storage only when it saves a game, counts a hint or switches the sound (the claim in app.stet). Asking for the answer writes only when it counts a hint (`ask` in answer.stet). What those writes contain is only tested.
