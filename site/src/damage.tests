@@ -1,6 +1,6 @@
 import json
 import test_tabs { BrowserTab, TabStorageArea, css, open_tab }
-import ./helpers { diary_key, harvest, rosettes, status, unsaved_notice }
+import ./helpers { card, diary_key, harvest, rosettes, stars, status, unsaved_notice }
 
 with test_tabs
 
@@ -56,6 +56,27 @@ test "text that's no diary is told of and kept, and play starts from the earlier
   harvest(tab, [9, 17, 0])
   expect tab.is_visible("Gold rosette!") and not tab.is_visible(notice)
   expect tab.stored(:unsent, unread_key) == text and tab.stored(:local, unread_key) == earlier
+}
+
+test "text with no object of entries is no diary, so the earlier one stands in" {
+  set_time_limit(2m)
+  text = each(`{"entrees":{"1":{"moves":[],"best":3,"unaided":3}}}`, `{}`, `{"entries":null}`)
+  tab = open_with(text, earlier: `{"entries":{"2":{"best":4}}}`)
+  expect tab.is_visible(notice) and rosettes(tab) == ["2 gold"]
+  harvest(tab, [9])
+  expect not tab.is_visible(notice) and rosettes(tab) == ["2 gold"]
+  expect tab.stored(:unsent, unread_key) == text
+}
+
+test "a name that the page doesn't know is damage, but the rest of its entry is kept" {
+  set_time_limit(2m)
+  text = `{"entries":{"1":{"moves":[9],"bfst":3,"hints":2},"2":{"best":4,"unaided":4}}}`
+  tab = open_with(text)
+  expect tab.is_visible(notice) and tab.texts(css(".calendar [aria-current] .month")) == ["Jun"]
+  expect rosettes(tab) == ["2 gold"] and stars(tab) == ["2 gold"]
+  harvest(tab, [17, 0])
+  expect card(tab) == ["Gold rosette", "With 2 hints."] and not tab.is_visible(notice)
+  expect tab.stored(:unsent, unread_key) == text
 }
 
 test "nothing is said if there's no diary, or if the one in use is sound" {
