@@ -86,3 +86,43 @@ test "among entries of any shape, just those that can be read are kept" (written
 
   expect Diary.read("\{\"entries\":\{{members.join(",")}}}") == expected
 }
+
+const full_entry = `"moves":[9,17],"best":3,"unaided":4,"hints":2`
+const full_diary = "\{\"entries\":\{\"1\":\{{full_entry}},\"2\":\{\"moves\":[]}}}"
+
+fn passes_as_sound(text: Str) -> Bool { is_all_readable(text, Map()) }
+
+// Leaves out punctuation, and fields that hold nothing.
+fn substance(text: Str) -> Text {
+  var rest = text.replace(" ", "").replace(",", "")
+  for empty in [`"moves":[]`, `"best":null`, `"unaided":null`, `"hints":null`] {
+    rest = rest.replace(empty, "")
+  }
+
+  rest
+}
+
+test "wherever a diary is cut or mistyped, it's found damaged or a save would write it all back" {
+  expect passes_as_sound(full_diary) and passes_as_sound(`{"entries":{}}`)
+  for from in 0..full_diary.size {
+    for to in from..=full_diary.size {
+      for typed in ["", "x", "E", "5", " ", "null"] {
+        text = "{full_diary[..from]}{typed}{full_diary[to..]}"
+        if not passes_as_sound(text) { continue }
+        expect read_back(text) is some(saved) and substance(saved) == substance(text)
+      }
+    }
+  }
+}
+
+test "any unknown name is damage, and costs nothing else" (name: Text, value: json.Sample) {
+  if name is "moves" | "best" | "unaided" | "hints" | "entries" { return }
+  member = "{json.quote(name)}:{value.tree().json()}"
+  text = match each(0..3) {
+    0 => full_diary.replace(full_entry, "{member},{full_entry}")
+    1 => full_diary.replace(full_entry, "{full_entry},{member}")
+    else => "\{{member},{full_diary[1..]}"
+  }
+
+  expect not passes_as_sound(text) and read_back(text) == full_diary
+}
