@@ -102,10 +102,17 @@ The rest of the rules:
 
 ## A damaged diary
 
+This must always hold:
+
+- A save never drops part of a damaged diary without telling the player.
+
+The rest of the rules:
+
 - An entry that can't be read costs only its own season's game, rosette, star and count of hints. If a season has two entries, it keeps the game and rosette of the one with the better result, the better star and the higher count.
+- A name that the page doesn't know, in an entry or beside the entries, is damage too, but all the rest is kept. So is a value that the page understands but would never write, such as `null` for the moves.
 - If an entry can be read but the rules refuse its moves, it costs only the game. That's found when its season is opened.
 - Text that isn't JSON, or has no object of entries, is no diary at all. The page then goes back to an earlier release's diary, or else starts an empty one.
-- In each case the top of the page says "Some of your saved play couldn’t be read.", until a save mends the diary. If it's a save that first meets the damage, a toast says so until it's dismissed.
+- In each case the top of the page says "Some of your saved play couldn’t be read.", until a save mends the diary. If the save that mends it is the first to meet it, or the notice of unsaved play was in the way, a toast says so until it's dismissed.
 - That save first copies the damaged text to the key "a-year-of-honey.diary.unread" beside it, if there's room. Only the latest such text is kept.
 - An earlier release's diary is treated the same, for as long as it's the one in use.
 
@@ -151,7 +158,7 @@ The diary is the record of your games, rosettes, stars and hints. The rules belo
 | Counting a hint adds one to that season's count. It changes no rosette, star or playable game. | `Diary.count_hint` |
 | Recording a game or counting a hint never loses or worsens a best result or a star, and never lowers a count. | the claims on `Diary` |
 | Adding a tab's unsaved play to the stored diary gives each season the better result, the better star and the higher count. The game is that tab's where it played one, and is otherwise left as it was stored. | `Unsaved.over` |
-| A sound diary is read as it is. From the readable entries of a damaged one, salvage keeps each season's best result, best star and highest count, and makes nothing up. | `Diary.read`, `Diary.of` |
+| A sound diary that has any entries is read as it is. From the readable entries of a damaged one, salvage keeps each season's best result, best star and highest count, and makes nothing up. | `Diary.read`, `Diary.of` |
 
 It's also proved that the page's own code writes to storage only when it saves a game, counts a hint or switches the sound (the claim in app.stet). Asking for the answer writes only when it counts a hint (`ask` in answer.stet). What those writes contain is only tested.
 

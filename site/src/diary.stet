@@ -48,12 +48,15 @@ pub Diary is Json
 
 pub fn Diary.new() -> Diary { Diary {} }
 
-// Reads saved text, and leaves out each entry that can't be read. It returns none if the text isn't
-// a diary at all.
+// Reads saved text, and leaves out each unknown name and each entry that can't be read. It returns
+// none if the text isn't a diary at all.
 pub fn Diary.read(text: Str) -> Diary? {
-  claim if json.try_decode<Diary>(text) is some(sound) { identical(result, some(sound)) }
+  claim if json.try_decode<Diary>(text) is some(whole) and not whole.entries.is_empty() {
+    identical(result, some(whole))
+  }
 
-  if json.try_decode<Diary>(text) is some(sound) { return sound }
+  // Text with no object of entries decodes as an empty diary too.
+  if json.try_decode<Diary>(text) is some(whole) and not whole.entries.is_empty() { return whole }
   Diary.of(try readable_entries(text))
 }
 
@@ -152,17 +155,24 @@ spec fn is_better_of(harvests: Size?, one: Size?, other: Size?) -> Bool {
     and is_as_good(harvests, other)
 }
 
-// Whether every entry in this text can be read, and the rules allow the moves in these seasons'.
+// Whether this text is a sound diary, and the rules allow the moves in these seasons'.
 // The other seasons' moves aren't tried, since each wild comb would have to be grown.
 pub fn is_all_readable(text: Str, seasons: Map<Text, Puzzle>) -> Bool {
   claim result
-    == (json.try_decode<Diary>(text) is some(sound)
+    == (sound_diary(text) is some(sound)
       and every name, puzzle in seasons { puzzle.allows(sound.saved_moves(name)) })
 
-  diary = json.try_decode<Diary>(text) else return false
+  diary = sound_diary(text) else return false
   seasons.all((name, puzzle) => {
     diary.entries.get(name) is not some(entry) or replay(puzzle, entry.moves) is not none
   })
+}
+
+// It returns none unless the text has an object of entries, and the page knows all that's in it.
+fn sound_diary(text: Str) -> Diary? {
+  diary = json.decode_strict<Diary>(text) catch _ { return none }
+  if diary.entries.is_empty() and readable_entries(text) is none { return none }
+  diary
 }
 
 spec fn Diary.saved_moves(self, name: Str) -> [Cell] {
