@@ -38,3 +38,37 @@ test "if the game changes while a finger is down, lifting it only looks" {
   expect status(tab)[1] == "2 orders to fill in 4 months."
   expect tab.texts(css(".forecast h2")) == ["If you take 4 lime"]
 }
+
+test "a slow second tap or click on Back to September leaves the game as the first did" {
+  set_time_limit(3m)
+  (width, height) = each((390, 800), (375, 667), (844, 390), (1280, 800))
+  is_by_finger = width < 1280
+  tab = open_blank_tab()
+  if is_by_finger { tab.add_touch_screen() }
+  tab.resize(width, height)
+  tab.visit("/?season=12")
+  for pause in [460ms, 1s] {
+    tab.store(:unsent, diary_key, `{"entries":{"12":{"moves":[20,24,26,10,3,30,0,0],"hints":1}}}`)
+    wait(1s)
+    if is_by_finger { tab.tap("Hint") } else { tab.click("Hint") }
+    wait(1s)
+    button = tab.bounding_box("Back to September")
+    for _ in 0..2 {
+      press_at(tab, button.x + 20.0, button.y + button.height / 2.0, is_by_finger)
+      wait(pause)
+      expect tab.stored(:unsent, diary_key) is some(text)
+        and text.contains(`"moves":[20,24,26,10,3,30]`)
+    }
+  }
+}
+
+fn press_at(tab: BrowserTab, x: F64, y: F64, is_by_finger: Bool) {
+  if is_by_finger {
+    tab.finger_down(css(".page"), x, y)
+    tab.finger_up()
+  } else {
+    tab.point_at(css(".page"), x, y)
+    tab.pointer_down()
+    tab.pointer_up()
+  }
+}
