@@ -255,3 +255,34 @@ test "in the list, a star is beside its rosette, as wide as that, and lies over 
     }
   }
 }
+
+fn button_places(tab: BrowserTab, sizes: [(Int, Int)]) -> List<List<BoundingBox>> {
+  sizes.map(((width, height)) => {
+    tab.resize(width, height)
+    expect not tab.overflows_horizontally(css("html, .buttons, .buttons button"))
+    tab.bounding_boxes(css(".buttons button"))
+  })
+}
+
+// Only the status above them may push the buttons down, and then they stay in one row.
+test "whatever the buttons say, none ever comes under the place where another was" {
+  set_time_limit(4m)
+  (season, moves, month) = each(
+    ("12", "20,24,26,10,3,30,0,0", "September"),
+    ("12", "0,0,0,0,0,0,0", "March"),
+    ("1", "9,10,10", "June"),
+  )
+  sizes = phone_sizes[..] + screen_sizes + [(640, 360), (900, 600)]
+  tab = open_on_phone(false)
+  tab.store(:unsent, diary_key, "\{\"entries\":\{\"{season}\":\{\"moves\":[{moves}]}}}")
+  tab.visit("/?season={season}")
+  first = button_places(tab, sizes)
+  for label in ["Hint", "Back to {month}", "Hint", "Hint"] {
+    tab.press_in(css(".buttons > :last-child"), "enter")
+    expect tab.texts(css(".buttons button")) == ["Undo", "Start over", label]
+    for at, row in button_places(tab, sizes) {
+      expect row.map(box => (box.x, box.width)) == first[at].map(box => (box.x, box.width))
+      expect row.all(box => box.y == row[0].y)
+    }
+  }
+}
