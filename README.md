@@ -45,6 +45,7 @@ The rest of the rules:
 - A win while the count is zero earns a star, blue or gold as for rosettes. A season keeps its best star apart from its best rosette, and that's the star that the list and any winning card show.
 - If the season has had no hint and has no gold star, a press first only warns. That isn't counted.
 - Hint does nothing in a game that's won. Quick clicks or taps that the browser counts as a double or triple click are one press.
+- Hint's button is always as wide as "Back to September", so Undo and Start over never move under it. However slow a second tap or click at that spot is, it never presses either. A slow one is a press of Hint.
 - In the list, a season's rosette and star stand side by side, clear of its small comb.
 - A daily or wild comb's star shows only on its card, since the list has no rosette for it.
 

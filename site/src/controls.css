@@ -8,6 +8,9 @@
 .urgent { color: light-dark(#a52a14, #ffab98); font-weight: 600; }
 .buttons { display: flex; flex-wrap: wrap; justify-content: center; gap: 0.5rem; }
 
+/* Its width doesn't depend on its words, or going back would slide Start over under the finger. */
+.hint { flex: 1 1 6rem; min-width: 0; max-width: 9.5rem; white-space: normal; }
+
 @media (max-width: 46rem), (max-width: 64rem) and ((orientation: portrait) or (max-height: 32rem)) {
   .controls { gap: 0; }
 

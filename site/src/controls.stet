@@ -34,6 +34,7 @@ view Status() {
 // Enter is one press, or it would go on before the warning or the hint had been read.
 view HintButton() {
   <button
+    class="hint"
     class.primary={hints.way_back is not none}
     disabled={play.game.is_won()}
     on.click={if event.click_count < 2 { hints.follow_or_ask() }}
