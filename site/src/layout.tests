@@ -286,3 +286,30 @@ test "whatever the buttons say, none ever comes under the place where another wa
     }
   }
 }
+
+// The card may lie over the comb, and nothing else may overlap.
+fn expect_room_for_comb(tab: BrowserTab, width: Int, height: Int) {
+  tab.resize(width, height)
+  comb = tab.bounding_box(css(".board .rim"))
+  expect comb.width > 240.0 and comb.width > tab.bounding_box(css(".forecast .rim")).width
+  expect not tab.overflows_horizontally(css("html, .side .panel"))
+  others =
+    tab.bounding_boxes(css(".masthead > *, .heading, .side .panel, .controls :is(p, button)"))
+  for at, box in others { expect not others[..at].any(other => other.overlaps(box)) }
+  for box in tab.bounding_boxes(css(".board .rim, .ending, .ending :is([role=img], a, button)")) {
+    expect not others.any(other => other.overlaps(box))
+  }
+}
+
+test "in half of a laptop's screen, the comb is as large as on a phone" {
+  set_time_limit(2m)
+  tab = open_on_phone(false)
+  for diary in [none, some(`{"entries":{"12":{"moves":[0,0,0,0,0,0,0,0],"hints":9}}}`)] {
+    tab.store(:unsent, diary_key, diary)
+    wait(1s)
+    expect tab.is_visible("The blossom is over") == (diary is not none)
+    for (width, height) in [(737, 600), (740, 700), (768, 730), (800, 600), (800, 770)] {
+      expect_room_for_comb(tab, width, height)
+    }
+  }
+}
