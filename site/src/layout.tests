@@ -313,3 +313,23 @@ test "in half of a laptop's screen, the comb is as large as on a phone" {
     }
   }
 }
+
+test "any window from 375x600 up has room for the comb and its card" {
+  set_time_limit(6m)
+
+  // The largest comb with the tallest card, a losing card, and a comb that has just one path.
+  (season, moves) = each(("12", "20,24,26,10,3,30,3,2"), ("10", "0,0,0,0,0,0,0,0"), ("5", ""))
+  tab = open_on_phone(false)
+  others = List.filled_by(12, index => "{index + 1}").filter(name => name != season)
+  won = others.map(name => "\"{name}\":\{\"best\":7}").join(",")
+  entry = "\{\"moves\":[{moves}],\"best\":8,\"unaided\":8,\"hints\":100}"
+  tab.store(:unsent, diary_key, "\{\"entries\":\{{won},\"{season}\":{entry}}}")
+  tab.visit("/?season={season}")
+  wait(1s)
+  expect tab.count(css(".ending")) == if moves.is_empty() { 0 } else { 1 }
+
+  // The layout changes at whole numbers of rems, and is tightest just past one.
+  for width in [375, 1280, 1920][..] + List.filled_by(21, step => 385 + Int(step) * 32) {
+    for height in [600, 770, 900, 1400] { expect_room_for_comb(tab, width, height) }
+  }
+}
