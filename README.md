@@ -85,6 +85,7 @@ The rest of the rules:
 - When a key press removes or disables what had the focus, or opens another season, the focus goes to the comb, or to the ending card if one is showing. That press harvests nothing, even if it's held. A mouse or a finger never sends the focus there.
 - A dialog or a toast that's only closed gives the focus back to where it came from, as browsers do. It goes to the comb if there's no such place.
 - At 375x667, 390x800 and 844x390, all that a season is played with shows without scrolling, and the comb is over 240 pixels wide. A short screen leaves out the season's note, and a smaller one may scroll.
+- In any window at least 375 wide and 600 high, the comb is over 240 pixels wide and wider than the look ahead's, and nothing overlaps but the card on the comb. The page may scroll down there, but never sideways. From 737 to 896 pixels wide, a window that isn't upright has the comb on the left and the rest beside it.
 - The diary is kept where it outlasts a crash of the browser. One from an earlier release is carried over at the first save, and the old copy isn't updated after that.
 
 ## When a save fails

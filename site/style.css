@@ -44,7 +44,7 @@ dialog > header h2 { margin: 0; font-size: 1.5rem; }
 
 .panel > h2 { margin: 0 0 0.6rem; font-size: 1.15rem; }
 
-@media (max-width: 46rem), (max-width: 64rem) and ((orientation: portrait) or (max-height: 32rem)) {
+@media (max-width: 56rem), (max-width: 64rem) and ((orientation: portrait) or (max-height: 32rem)) {
   .panel { padding: 0.35rem; border-radius: 0.8rem; }
   .panel > h2 { margin: 0 0 0.2rem; font-size: 0.95rem; text-align: center; }
 }

@@ -51,8 +51,9 @@ main {
 
 .note { color: var(--soft-ink); }
 
-/* On a phone or an upright tablet, the comb goes between the calendar and the jars. */
-@media (max-width: 46rem), (max-width: 64rem) and ((orientation: portrait) or (max-height: 32rem)) {
+/* Where three columns would squeeze the comb, as on a phone or an upright tablet, it goes between
+   the calendar and the jars. */
+@media (max-width: 56rem), (max-width: 64rem) and ((orientation: portrait) or (max-height: 32rem)) {
   .masthead { gap: 0.25rem; padding: 0.15rem 0.6rem; }
   h1 { --token-size: 1.6rem; font-size: 1.2rem; }
   .roomy-only { display: none; }
@@ -88,8 +89,10 @@ main {
   .note { display: none; }
 }
 
-/* On a phone that's on its side, the comb has the full height, and the rest goes beside it. */
-@media (min-width: 40rem) and (max-width: 64rem) and (max-height: 32rem) {
+/* On a phone that's on its side, or in half of a laptop's screen, the comb has the full height, and
+   the rest goes beside it. */
+@media (min-width: 40rem) and (max-width: 64rem) and (max-height: 32rem),
+  (46rem < width <= 56rem) and (orientation: landscape) {
   main {
     grid-template:
       "stage before" auto
@@ -101,4 +104,9 @@ main {
   }
 
   .after { align-content: stretch; }
+}
+
+/* That half screen is tall enough for the look ahead to go under the jars. */
+@media (46rem < width <= 56rem) and (height > 32rem) and (orientation: landscape) {
+  .after { grid-template-columns: minmax(0, 1fr); }
 }

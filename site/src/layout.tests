@@ -272,7 +272,7 @@ test "whatever the buttons say, none ever comes under the place where another wa
     ("12", "0,0,0,0,0,0,0", "March"),
     ("1", "9,10,10", "June"),
   )
-  sizes = phone_sizes[..] + screen_sizes + [(640, 360), (900, 600)]
+  sizes = phone_sizes[..] + screen_sizes + [(640, 360), (737, 600), (900, 600)]
   tab = open_on_phone(false)
   tab.store(:unsent, diary_key, "\{\"entries\":\{\"{season}\":\{\"moves\":[{moves}]}}}")
   tab.visit("/?season={season}")
