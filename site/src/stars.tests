@@ -67,6 +67,22 @@ test "after a hint, a blue star stays blue though the rosette turns gold" {
   expect rosettes(tab) == ["1 gold"] and stars(tab) == ["1 blue"]
 }
 
+test "under a blue star, both warnings say that it's a gold star whose chance ends" {
+  set_time_limit(2m)
+  tab = open_tab("/")
+  harvest(tab, [9, 17, 7, 0])
+  tab.click("Show the answer")
+  expect tab.texts(css(".ending p")) == [
+    "The answer is a hint, and ends this season’s chance of a gold star. Press again to see it.",
+  ]
+  tab.click("Try for gold")
+  tab.press("h")
+  expect status(tab)[0] == "A hint ends this season’s chance of a gold star."
+  tab.visit("/?season=2")
+  tab.press("h")
+  expect status(tab)[0] == "A hint ends this season’s chance of a star."
+}
+
 test "a hint at a dead end is counted once, for good, and only in its own season" {
   set_time_limit(2m)
   tab = open_tab("/")
