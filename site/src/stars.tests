@@ -83,6 +83,27 @@ test "under a blue star, both warnings say that it's a gold star whose chance en
   expect status(tab)[0] == "A hint ends this season’s chance of a star."
 }
 
+test "whatever a season has earned, a warning names just what a hint would cost" {
+  set_time_limit(2m)
+  control = each("Hint", "Show the answer")
+  tab = open_tab("/")
+  for (earned, cost) in [
+    ("", some("a star")),
+    (`,"best":3`, some("a star")),
+    (`,"best":4,"unaided":4`, some("a gold star")),
+    (`,"best":3,"unaided":4`, some("a gold star")),
+    (`,"best":3,"unaided":3`, none),
+    (`,"best":4,"unaided":4,"hints":1`, none),
+    (`,"hints":1`, none),
+  ] {
+    tab.store(:unsent, diary_key, "\{\"entries\":\{\"1\":\{\"moves\":[9,10,10,10]{earned}}}}")
+    tab.visit("/?season=1")
+    tab.click(control)
+    said = tab.screen().cut_text("ends this season’s chance of ").1
+    expect said.map(rest => rest.cut('.').0) == cost
+  }
+}
+
 test "a hint at a dead end is counted once, for good, and only in its own season" {
   set_time_limit(2m)
   tab = open_tab("/")
