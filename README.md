@@ -43,7 +43,7 @@ The rest of the rules:
 - A press after the last step changes nothing, and a double click or a held key is one press. Any change to the game or the season, or a reload, takes the hint or the warning away, and the steps begin again.
 - Each step that's shown is one hint. Every season, daily and wild too, has its own saved count, which nothing on the page lowers, and a winning card gives it unless it's zero. Undo, the look ahead and the status are free.
 - A win while the count is zero earns a star, blue or gold as for rosettes. A season keeps its best star apart from its best rosette, and that's the star that the list and any winning card show.
-- If the season has had no hint and has no gold star, a press first only warns. That isn't counted.
+- If the season has had no hint and has no gold star, a press first only warns. That isn't counted. Under a blue star, this warning and the answer's say "chance of a gold star".
 - Hint does nothing in a game that's won. Quick clicks or taps that the browser counts as a double or triple click are one press.
 - Hint's button is always as wide as "Back to September", so Undo and Start over never move under it. However slow a second tap or click at that spot is, it never presses either. A slow one is a press of Hint.
 - In the list, a season's rosette and star stand side by side, clear of its small comb.

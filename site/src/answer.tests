@@ -117,13 +117,14 @@ test "with no hint yet, the answer warns and then counts as one, so copying it e
   tab = open_tab("/")
   harvest(tab, moves)
   tab.click(button)
-  expect tab.texts(css(".ending p")) == [warning] and captions(tab).is_empty()
+  words = if kept.is_empty() { warning } else { warning.replace("a star", "a gold star") }
+  expect tab.texts(css(".ending p")) == [words] and captions(tab).is_empty()
   expect saved_diary(tab).hints("1") == 0
   for _ in 0..2 {
     tab.click(button)
     expect captions(tab).size == 3 and saved_diary(tab).hints("1") == 1
     tab.click("Close")
-    expect not tab.is_visible(warning) and tab.count(css(".calendar .past")) == 4
+    expect not tab.is_visible(words) and tab.count(css(".calendar .past")) == 4
     expect rosettes(tab) == kept
   }
 
@@ -174,10 +175,14 @@ test "a held key is one press, which warns, opens the answer or shuts it" {
 test "a double click is one press, wherever its second half lands" {
   set_time_limit(3m)
   tab = open_tab("/")
-  moves = each("9,10,10,10", "9,17,7,0")
+  entry = each(
+    `{"moves":[9,10,10,10]}`,
+    `{"moves":[9,17,7,0]}`,
+    `{"moves":[9,17,7,0],"best":4,"unaided":4}`,
+  )
   for (width, height) in [(375, 667), (844, 390), (1280, 800), (1920, 1600)] {
     tab.resize(width, height)
-    tab.store(:unsent, diary_key, "\{\"entries\":\{\"1\":\{\"moves\":[{moves}]}}}")
+    tab.store(:unsent, diary_key, "\{\"entries\":\{\"1\":{entry}}}")
     tab.visit("/?season=1")
     wait(1s)
     place = tab.bounding_box(button)

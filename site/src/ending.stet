@@ -5,6 +5,7 @@ import widgets/toasts
 import ./answer
 import ./art
 import ./diary { rosette_for }
+import ./hints
 import ./motion
 import ./picker
 import ./play
@@ -109,9 +110,7 @@ view Remark(children: view()) {
   <div class="remark">
     <p class.covered={answer.is_warning}>children()</p>
     if answer.is_warning {
-      <p role="alert">
-        "The answer is a hint, and ends this season’s chance of a star. Press again to see it."
-      </p>
+      <p role="alert">"The answer is a hint, and ends {hints.stake}. Press again to see it."</p>
     }
   </div>
 }

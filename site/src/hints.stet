@@ -27,8 +27,14 @@ task forget {
   if @reply is none { @given = none }
 }
 
+// What a first hint would cost. A blue star that has been earned is kept.
+pub live stake = match saves.diary.star(play.choice.name(), play.season.par()) {
+  none => "this season’s chance of a star"
+  some(_) => "this season’s chance of a gold star"
+}
+
 pub live lines: (Text, Text)? = @reply.map(reply => match reply {
-  :warning => ("A hint ends this season’s chance of a star.", "Press Hint again to take one.")
+  :warning => ("A hint ends {@stake}.", "Press Hint again to take one.")
   :advice(hint, step) => hint.lines(step, play.game)
 })
 

@@ -139,6 +139,15 @@ test "season 12 fits on a phone during the warning and each step of a hint" {
   }
 }
 
+test "the longer warning under a blue star fits on a phone" {
+  set_time_limit(2m)
+  tab = open_on_phone(true)
+  tab.store(:unsent, diary_key, `{"entries":{"12":{"best":8,"unaided":8}}}`)
+  tab.tap("Hint")
+  expect status(tab)[0].ends_with("a gold star.")
+  expect_all_in_view(tab)
+}
+
 fn expect_card_fits(tab: BrowserTab) {
   for (width, height) in phone_sizes {
     tab.resize(width, height)

@@ -55,7 +55,7 @@ test "after a hint, a blue star stays blue though the rosette turns gold" {
   expect card(tab) == ["Blue rosette", "Blue star"]
   tab.click("Undo")
   press_hint(tab, 1)
-  expect status(tab) == warning
+  expect status(tab) == ["A hint ends this season’s chance of a gold star.", warning[1]]
   press_hint(tab, 1)
   expect status(tab)
     == ["Gold was lost by the harvest in July.", "From here, the orders take 1 more harvest."]
