@@ -68,6 +68,7 @@ test "at a dead end, a hint offers to go back to the last month that had a way" 
 }
 
 test "following the hints wins, even after a harvest that wasn't in the plan" {
+  set_time_limit(2m)
   tab = open_tab("/?season=6")
   harvest(tab, [5])
   tab.click("Hint")

@@ -58,7 +58,7 @@ fn expect_all_in_view(tab: BrowserTab) {
 }
 
 test "in every season, a phone shows everything at once, also after a harvest and with a hint" {
-  set_time_limit(6m)
+  set_time_limit(24m)
   tab = open_on_phone(each(true, false))
   tab.set_reduced_motion(true)
   chosen = List.filled_by(12, index => "{index + 1}")

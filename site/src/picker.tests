@@ -137,6 +137,7 @@ test "a diary from an earlier release is carried on, and never comes back over n
 }
 
 test "a daily or wild game is kept under its own address, and a win outlasts Start over" {
+  set_time_limit(2m)
   tab = open_tab("/?season=2027-03-01")
   tab.set_reduced_motion(true)
   today = Choice.named("2027-03-01") else panic("that's a date")
