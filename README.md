@@ -15,7 +15,7 @@ It's written in Stet, and needs Node 22.15 or later. Stet's pages are experiment
 
 ## A question for the owner
 
-- Is the answer a hint, and how many? Its ticket doesn't say, but it tells you which harvests to make, which the page may do only once a hint is taken, and a star could be copied from it. So for now, in a season that has had no hint, it counts as one, after a warning if a star is at stake. In any other season it opens at once, and the count stays as it is.
+- Is an entry for a season that doesn't exist, such as "13" or "gentel-1", damage? The ticket speaks of unknown names "in an entry or beside the entries". For now it isn't: every save keeps that entry as it is, so nothing is dropped, but a rosette that's filed under a mistyped season doesn't show, and nothing is said.
 
 ## Settled by the owner
 
@@ -26,6 +26,7 @@ It's written in Stet, and needs Node 22.15 or later. Stet's pages are experiment
 - A link must keep its puzzle, which sets one limit: each date before 1970 shares its comb with the date as far after. Only a typed address reaches them.
 - The refill is the month that the calendar marks "Next refill". A month allows one harvest, so that's the month in which your next one happens. The brief calls it both "next month's color" and "the current month's blossom".
 - One harvest has to fill a whole order. Amounts don't add up over several, and a harvest that fits no open order only costs its month.
+- The answer is one hint in a season that has had none, and adds nothing in any other. A card's "With 1 hint." is the season's count, even if the win came before it.
 - Hint stays available when the browser can't save.
 - The queen's cell in the center holds no honey, and patches don't join across it.
 
@@ -33,7 +34,7 @@ It's written in Stet, and needs Node 22.15 or later. Stet's pages are experiment
 
 These must always hold:
 
-- Only a win made before that season's first hint earns a star, whatever is done on the page, in any tab. An earned star is never lost or made worse.
+- Only a win made before that season's first hint earns a star, whatever is done on the page, in any tab that can know of the hint. An earned star is never lost or made worse.
 - Every step of a hint is true, and only the third points to a patch.
 - Until a hint is taken, the page never says which harvest to make, or which one lost the game.
 
@@ -48,12 +49,6 @@ The rest of the rules:
 - Hint's button is always as wide as "Back to September", so Undo and Start over never move under it. However slow a second tap or click at that spot is, it never presses either. A slow one is a press of Hint.
 - In the list, a season's rosette and star stand side by side, clear of its small comb.
 - A daily or wild comb's star shows only on its card, since the list has no rosette for it.
-
-Limits:
-
-- While the browser can't save, Hint and the answer still work. That tab counts the hint and saves it when it next can. But a reload before then forgets the hint, along with all other unsaved play, and so a star can be earned after it.
-- An older diary keeps its games and rosettes, with no stars and counts of zero. So its wins have no star until they're won again, and hints that were taken before this release don't stand in the way of one.
-- A count is only as safe as the diary. It can be lost with an entry that can't be read, a save that fails, or two tabs that save within a few milliseconds of each other.
 
 ## The answer
 
@@ -74,7 +69,7 @@ The rest of the rules:
 
 - Each path is drawn as one unbroken track, from its bee to a marked inner end, with its arrows. Once the last month is used and the bees have gone, the tracks and arrows end at the rim. The look ahead and the small combs of the list and the answer have no bees or arrows, and so no tracks.
 - A season in which no patch fits an order opens with "Nothing fits yet. Harvest to merge patches."
-- "See the comb" or Escape puts the ending card away. It returns after a reload, or when the game next ends, and a season that has ended shows its card whenever it's opened. An Escape that closes a dialog or a toast leaves the card alone.
+- "See the comb" or Escape puts the ending card away. It returns after a reload, or when the game next ends, and a season that has ended shows its card when you come to it from another. An Escape that closes a dialog or a toast leaves the card alone.
 
 ## Where the brief was silent
 
@@ -118,6 +113,24 @@ The rest of the rules:
 - That save first copies the damaged text to the key "a-year-of-honey.diary.unread" beside it, if there's room. Only the latest such text is kept.
 - An earlier release's diary is treated the same, for as long as it's the one in use.
 
+## Limits
+
+Saving:
+
+- While the browser can't save, Hint and the answer still work. That tab counts the hint and saves it when it next can. Until then other tabs don't know of it, and a reload forgets it along with all other unsaved play, so a star can be earned after it.
+- Two tabs that save within a few milliseconds of each other can lose one of the saves, with its rosette, star or count.
+- A count is only as safe as the diary. It's lost with an entry that can't be read, or if its name is mistyped.
+- A diary that isn't JSON loses every rosette and star, even if it only lacks its last character. The page says so and keeps the text, but has no way to get it back.
+- An older diary keeps its games and rosettes, with no stars and counts of zero. So its wins have no star until they're won again, and hints that were taken before there were stars don't stand in the way of one.
+
+Playing:
+
+- Picking the open season from the list doesn't bring back a card that was put away. A reload does.
+- If Hint's warning is showing when the answer is seen, it stays until the next press or change, though there's no star left to lose.
+- "Solved today. Play it again" opens the won card if that game is still saved. Start over is the way to play it again.
+- The shortcuts go by the letter, so they don't work with a Russian layout, or another that has no Latin letters.
+- A dialog or a toast may lie over Undo or Start over. Once it has closed, a quick second tap there is ignored, but a slow one presses the button.
+
 ## The rules that it keeps
 
 ### Proved
@@ -149,7 +162,7 @@ These hold for every comb, whenever the code gives a result. They don't say how 
 
 "A way to win" means any moves at all, played by the rules in position.stet. That short file is the one to read against the brief, with `Comb.is_patch` and `Comb.is_repacked`.
 
-The diary is the record of your games, rosettes, stars and hints. The rules below are proved of the copy that one tab holds in memory. **It isn't proved that a change reaches the browser's storage, or is still there after a reload.** A win can be lost if a save fails, or if two tabs save at once, and REVIEWS.md has the cases.
+The diary is the record of your games, rosettes, stars and hints. The rules below are proved of the copy that one tab holds in memory. **It isn't proved that a change reaches the browser's storage, or is still there after a reload.** That's only tested, and has the limits above.
 
 | The diary | Where |
 |-|-|
@@ -159,7 +172,7 @@ The diary is the record of your games, rosettes, stars and hints. The rules belo
 | A star is gold just when its win took no more harvests than a gold rosette allows. | `Diary.star` |
 | Counting a hint adds one to that season's count. It changes no rosette, star or playable game. | `Diary.count_hint` |
 | Recording a game or counting a hint never loses or worsens a best result or a star, and never lowers a count. | the claims on `Diary` |
-| Adding a tab's unsaved play to the stored diary gives each season the better result, the better star and the higher count. The game is that tab's where it played one, and is otherwise left as it was stored. | `Unsaved.over` |
+| Adding a tab's unsaved play to the stored diary gives each season the better result, the better star and the higher count. The game is the tab's in the seasons that are marked as played, and any other stored game is left as it was. | `Unsaved.over` |
 | A sound diary that has any entries is read as it is. From the readable entries of a damaged one, salvage keeps each season's best result, best star and highest count, and makes nothing up. | `Diary.read`, `Diary.of` |
 
 It's also proved that the page's own code writes to storage only when it saves a game, counts a hint or switches the sound (the claim in app.stet). Asking for the answer writes only when it counts a hint (`ask` in answer.stet). What those writes contain is only tested.
@@ -175,17 +188,18 @@ Two things rest on a check, and it's proved that the check can't be skipped:
 
 - The page gives the rules the right season and game, and files each result under the right season.
 - The diary is written to the browser's storage and read back. The tests check where it's saved, and a real crash has only been tried by hand.
+- A tab keeps the play that it couldn't save, says so for just that long, and reads what other tabs have saved before each save of its own. One tab and two play at random while storage fills and empties, and are compared with a plain model.
 - A hint's steps come in order and each is counted as it's shown, the warning comes first and gives nothing away, and any change takes them away. So it's proved that no star follows a counted hint, and only tested that every hint is counted.
 - The answer's dialog draws the right combs, outlines and captions, and only the right cards offer it. It warns and is counted in a season with no hint, and opening and closing it leaves the game and its rosette alone.
 - Putting a hint into words. In seasons 1 to 3, that's compared with trying every move, in every game that still has a way.
-- Saving a game or a hint changes the stored diary only by `Diary.record` or `Diary.count_hint`, and the sound's switch leaves it alone. A test presses every control and shortcut, and reads the diary back after each.
-- Picking the readable entries out of damaged text, telling the player, and keeping that text.
+- Saving a game or a hint changes the stored diary only by `Unsaved.over` and then `Diary.record` or `Diary.count_hint`, and the sound's switch leaves it alone. A test presses every control and shortcut, and reads the diary back after each.
+- Finding damage, picking the readable entries out of it, telling the player, and keeping that text. A test cuts and mistypes a diary at every place, and whatever passes as sound has to be written back whole.
 - Each of the seven shapes fills its hexagon, with one cell in each place.
 - Making a wild comb comes to an end. Besides the tests' sample, one run by hand grew every comb that the page's buttons can pick, and each day's up to 2100.
 - An address keeps its puzzle from one version to the next. choice.tests pins the twelve seasons and about 200 wild and daily combs, and two of those are read back from the page. A change that altered only others would get through.
 - The page shows what the rules say: the comb, its numbers, the calendar, the jars, the look ahead, the rosettes, the stars, the tracks and the animation. On all seven shapes, a test moves the honey by the drawn arrows alone, and has to get the comb that the page shows next.
 - The mouse, touch and keys, double clicks, held keys, the Undo button, putting the card away and two tabs at once. That includes where the focus goes, and that no key or tap harvests a patch that wasn't shown.
-- The layout, on six sizes of screen. The three phones are tried in the twelve seasons and three other combs, in Chromium's fonts. The warning and each of a hint's steps are tried in season 12, and so is the answer.
+- The layout, in about a hundred sizes of window. On a dozen, the notice of unsaved play moves nothing, and the buttons under the comb keep their places. The three phones are tried in the twelve seasons and three other combs, in Chromium's fonts. The warning and each of a hint's steps are tried in season 12, and so is the answer.
 
 Nothing tests what the chimes sound like, and the page hasn't been tried with a screen reader.
 
