@@ -34,7 +34,7 @@ It's written in Stet, and needs Node 22.15 or later. Stet's pages are experiment
 
 These must always hold:
 
-- Only a win made before that season's first hint earns a star, whatever is done on the page, in any tab that can know of the hint. An earned star is never lost or made worse.
+- Only a win made before that season's first hint earns a star, whatever is done on the page, in any tab. An earned star is never lost or made worse.
 - Every step of a hint is true, and only the third points to a patch.
 - Until a hint is taken, the page never says which harvest to make, or which one lost the game.
 
@@ -168,7 +168,7 @@ The diary is the record of your games, rosettes, stars and hints. The rules belo
 |-|-|
 | A game that's put in the diary comes back just as it was, and its moves are dropped only if the rules refuse them. | `reloads_as_saved`, `Diary.game` |
 | Only a win sets a season's best result. Recording a game leaves every other season alone. | `Diary.record` |
-| Recording a game earns a star just when it's a win and the season's count of hints is zero. Once the count is above zero, the star never changes. | the claims on `Diary`, `Diary.record` |
+| Recording a game earns a star just when it's a win and the season's count of hints is zero. Once the count is above zero, no game or hint changes the star. An unsaved star from before can still be added, as below. | the claims on `Diary`, `Diary.record` |
 | A star is gold just when its win took no more harvests than a gold rosette allows. | `Diary.star` |
 | Counting a hint adds one to that season's count. It changes no rosette, star or playable game. | `Diary.count_hint` |
 | Recording a game or counting a hint never loses or worsens a best result or a star, and never lowers a count. | the claims on `Diary` |

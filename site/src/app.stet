@@ -25,7 +25,7 @@ import ./saves
 const config = site.Config { base: "./" }
 
 // Nothing on the page can replace or erase the diary. It's written only by saving a game or
-// counting a hint, and by the claims on Diary neither loses a result or lowers a count.
+// counting a hint, and by the claims on Diary and Unsaved neither loses a result or lowers a count.
 claim never uses Storage.set except [saves.record, saves.count_hint, sound.toggle]
 
 type Overlay = picker | help
