@@ -13,10 +13,6 @@ There are twelve chosen seasons, a comb of the day, and wild combs in three grad
 
 It's written in Stet, and needs Node 22.15 or later. Stet's pages are experimental, and this one has been tried only in Chromium.
 
-## A question for the owner
-
-- Is an entry for a season that doesn't exist, such as "13" or "gentel-1", damage? The ticket speaks of unknown names "in an entry or beside the entries". For now it isn't: every save keeps that entry as it is, so nothing is dropped, but a rosette that's filed under a mistyped season doesn't show, and nothing is said.
-
 ## Settled by the owner
 
 - A damaged diary is salvaged, and the month for gold shows at every size of screen.
@@ -120,6 +116,7 @@ Saving:
 - While the browser can't save, Hint and the answer still work. That tab counts the hint and saves it when it next can. Until then other tabs don't know of it, and a reload forgets it along with all other unsaved play, so a star can be earned after it.
 - Two tabs that save within a few milliseconds of each other can lose one of the saves, with its rosette, star or count.
 - A count is only as safe as the diary. It's lost with an entry that can't be read, or if its name is mistyped.
+- An entry for a season that doesn't exist, such as "13" or "gentel-1", isn't damage, and every save keeps it. So a rosette that's filed under a mistyped season doesn't show, and nothing is said.
 - A diary that isn't JSON loses every rosette and star, even if it only lacks its last character. The page says so and keeps the text, but has no way to get it back.
 - An older diary keeps its games and rosettes, with no stars and counts of zero. So its wins have no star until they're won again, and hints that were taken before there were stars don't stand in the way of one.
 
