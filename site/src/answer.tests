@@ -1,5 +1,7 @@
 import test_tabs { BrowserTab, css, open_tab, role, wait }
-import ./helpers { cell, diary_key, drawn_honey, harvest, rosettes, saved_diary, show, stars }
+import ./helpers {
+  cell, diary_key, drawn_honey, harvest, rosettes, saved_diary, show, stars, status,
+}
 
 with test_tabs
 
@@ -262,4 +264,19 @@ test "with full storage the answer still shows, and that tab still earns no star
   tab.click("Try again")
   harvest(tab, [9, 17, 0])
   expect saved_diary(tab).hints("1") == 1 and stars(tab).is_empty()
+}
+
+test "seeing the answer leaves a hint that's showing, and its way back" {
+  set_time_limit(2m)
+  tab = open_tab("/")
+  harvest(tab, [9, 10, 10, 10])
+  for _ in 0..2 { tab.press("h") }
+  tab.click(button)
+  expect captions(tab).size == 3
+  tab.click("Close")
+  expect status(tab)[0] == "The orders can’t all be filled from here."
+  expect saved_diary(tab).hints("1") == 1
+  tab.click("Back to June")
+  expect tab.count(css(".ending")) == 0
+  expect tab.stored(:unsent, diary_key) == `{"entries":{"1":{"moves":[9],"hints":1}}}`
 }

@@ -1,7 +1,7 @@
 // These play the first season. Its paths, from the east and clockwise, start out as
 // cc c, hc h, cl c, lh l, lh l and hh l.
 import test_tabs { css, open_tab }
-import ./helpers { drawn_honey, harvest, screen_sizes, status }
+import ./helpers { diary_key, drawn_honey, harvest, screen_sizes, status }
 
 with test_tabs
 
@@ -145,4 +145,18 @@ test "the calendar's drops and ticks, and the jars' labels, match their words" {
 
   expect tab.attribute(css("#jar-0.clover .emblem"), "href") == "#emblem-clover"
   expect tab.attribute(css("#jar-1.lime .emblem"), "href") == "#emblem-lime"
+}
+
+test "unlike Hint, Undo takes each repeat of a held key, and both halves of a double click" {
+  set_time_limit(2m)
+  tab = open_tab("/")
+  harvest(tab, [9, 10, 10])
+  tab.key_down("u")
+  tab.key_repeat("u")
+  tab.key_up("u")
+  expect tab.stored(:unsent, diary_key) == `{"entries":{"1":{"moves":[9]}}}`
+  harvest(tab, [10, 10, 10])
+  expect tab.is_visible("The blossom is over")
+  tab.double_click("Undo")
+  expect tab.stored(:unsent, diary_key) == `{"entries":{"1":{"moves":[9,10]}}}`
 }

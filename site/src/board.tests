@@ -161,3 +161,12 @@ test "a harvest that fits no order drains away in its own color" {
   wait(100ms)
   expect tab.count(css(".sprite .heather")) == 6 and tab.count(css(".sprite .lime")) == 6 + 2
 }
+
+test "Enter harvests nothing while Ctrl or Alt is down" {
+  tab = open_tab("/")
+  tab.press_in(cell(9), each("ctrl+enter", "alt+enter"))
+  wait(3s)
+  expect status(tab)[1] == "2 orders to fill in 4 months."
+  tab.press("enter")
+  expect status(tab)[1] == "1 order to fill in 3 months."
+}

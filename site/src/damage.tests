@@ -174,3 +174,27 @@ test "damage that turns up behind that notice is told of by the save that mends 
   expect not tab.is_visible(unsaved_notice) and tab.is_visible(notice)
   expect tab.stored(:unsent, unread_key) == text and rosettes(tab).has("2 gold")
 }
+
+test "an entry for a season that doesn't exist isn't damage, and a save keeps it" {
+  tab = open_with(`{"entries":{"13":{"best":3},"gentel-1":{"hints":2}}}`)
+  expect not tab.is_visible(notice) and rosettes(tab).is_empty()
+  harvest(tab, [9])
+  expect tab.stored(:unsent, diary_key)
+    == `{"entries":{"13":{"moves":[],"best":3},"gentel-1":{"moves":[],"hints":2},"1":{"moves":[9]}}}`
+  expect tab.stored(:unsent, unread_key) is none
+}
+
+test "a diary with no entries is still the one in use, even if it's damaged" {
+  (text, is_damaged) = each((`{"entries":{}}`, false), (`{"entries":{},"x":1}`, true))
+  tab = open_with(text, earlier: `{"entries":{"2":{"best":4}}}`)
+  expect tab.is_visible(notice) == is_damaged and rosettes(tab).is_empty()
+}
+
+test "a value that the page would never write is damage, but it's still read" {
+  text = `{"entries":{"1":{"moves":null,"best":3.0}}}`
+  tab = open_with(text)
+  expect tab.is_visible(notice) and rosettes(tab) == ["1 gold"]
+  harvest(tab, [9])
+  expect not tab.is_visible(notice) and tab.stored(:unsent, unread_key) == text
+  expect tab.stored(:unsent, diary_key) == `{"entries":{"1":{"moves":[9],"best":3}}}`
+}

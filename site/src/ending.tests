@@ -118,3 +118,22 @@ test "on each size of touch screen, nothing lies over a season's last card" {
     }
   }
 }
+
+test "a wild comb's card leads to another of its grade, and Back returns to the card" {
+  set_time_limit(2m)
+  tab = open_tab("/?season=gentle-1")
+  harvest(tab, [1, 3, 0, 0])
+  tab.click("Another wild comb")
+  expect tab.texts(css(".heading h2")) == ["A Gentle Swarm"] and ending(tab).is_empty()
+  expect tab.address().starts_with("/?season=gentle-") and tab.address() != "/?season=gentle-1"
+  tab.back()
+  expect tab.address() == "/?season=gentle-1" and ending(tab)[0] == "Gold rosette!"
+}
+
+test "a daily comb's card leads to the list of seasons" {
+  set_time_limit(2m)
+  tab = open_tab("/?season=2027-03-01")
+  harvest(tab, [6, 4, 0, 0, 1])
+  tab.click("More combs")
+  expect tab.is_visible("Choose a season")
+}

@@ -342,3 +342,34 @@ test "any window from 375x600 up has room for the comb and its card" {
     for height in [600, 770, 900, 1400] { expect_room_for_comb(tab, width, height) }
   }
 }
+
+fn is_above(box: BoundingBox, other: BoundingBox) -> Bool { box.y + box.height <= other.y }
+fn is_left_of(box: BoundingBox, other: BoundingBox) -> Bool { box.x + box.width <= other.x }
+
+test "on each side of a change of layout, the comb and the panels are in their places" {
+  set_time_limit(2m)
+  tab = open_on_phone(false)
+  for (width, height, layout) in [
+    (736, 700, "one column"),
+    (1024, 1200, "one column"),
+    (737, 700, "half screen"),
+    (896, 700, "half screen"),
+    (897, 700, "three columns"),
+    (1025, 1200, "three columns"),
+  ] {
+    tab.resize(width, height)
+    (comb, calendar) = (tab.bounding_box(css(".board .rim")), tab.bounding_box(css(".calendar")))
+    (jars, look_ahead) = (tab.bounding_box(css(".orders")), tab.bounding_box(css(".forecast")))
+    match layout {
+      "one column" => {
+        expect is_above(calendar, comb) and is_above(comb, jars)
+        expect is_left_of(jars, look_ahead) and look_ahead.y == jars.y
+      }
+      "half screen" => {
+        expect [calendar, jars, look_ahead].all(panel => is_left_of(comb, panel))
+        expect is_above(jars, look_ahead)
+      }
+      else => expect is_left_of(calendar, comb) and is_left_of(comb, jars)
+    }
+  }
+}

@@ -1,6 +1,6 @@
 // Play that the browser refuses to save.
 import test_tabs { BrowserTab, css, open_tab }
-import ./helpers { card, harvest, rosettes, stars, unsaved_notice }
+import ./helpers { card, diary_key, harvest, rosettes, stars, unsaved_notice }
 
 with test_tabs
 
@@ -101,4 +101,19 @@ test "an unsaved star outlasts a hint that another tab takes later" {
   harvest(tab, [5])
   tab.visit("/?season=1")
   expect card(tab) == ["Gold rosette", "Gold star", "With 1 hint."]
+}
+
+test "a tab that only took hints follows the other tab's game, and saves the higher count" {
+  set_time_limit(2m)
+  (tab, other) = (open_season("1"), open_season("1"))
+  tab.set_storage_full(true)
+  for _ in 0..4 { tab.press("h") }
+  tab.set_storage_full(false)
+  harvest(other, [9])
+  for _ in 0..2 { other.press("h") }
+  expect tab.texts(css(".calendar [aria-current] .month")) == ["Jun"]
+  expect tab.is_visible(unsaved_notice)
+  harvest(tab, [17])
+  expect not tab.is_visible(unsaved_notice)
+  expect tab.stored(:unsent, diary_key) == `{"entries":{"1":{"moves":[9,17],"hints":3}}}`
 }
