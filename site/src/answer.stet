@@ -3,12 +3,12 @@
 import icons { Icon }
 import widgets/dialog
 import ./choice { Choice }
-import ./diary { rosette_for }
 import ./focus
 import ./game { Game }
 import ./geometry
 import ./picture
 import ./play
+import ./rosette { rosette_for }
 import ./saves
 import ./walkthrough { Turn, turns_of }
 import ./words

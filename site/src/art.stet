@@ -1,7 +1,7 @@
 // Small drawings that the whole page shares.
-import ./diary { Rosette }
 import ./geometry
 import ./honey { Honey }
+import ./rosette { Rosette }
 
 // Draw this once. The rest of the page refers to its shapes and gradients by their ids.
 pub view Definitions() {

@@ -1,11 +1,9 @@
 // What's kept between visits: the moves in each season that's been tried, its best results, and how
 // many hints it has had.
 import json { Json }
-import ./almanac { chapters }
-import ./choice { ChapterIndex, Choice }
 import ./frame { Cell }
 import ./game { Game, Puzzle, moves_settle_game, replay }
-import ./season { Season }
+import ./rosette { Rosette, rosette_for }
 
 // `best` is the fewest harvests in which the player has filled every order, and `unaided` is the
 // fewest before any hint. `hints` is none, and so isn't written, until there has been one.
@@ -252,27 +250,6 @@ pub fn reloads_as_saved(take diary: Diary, name: Str, game: Game) -> ProofOnly<B
   proof_only(identical(loaded, game))
 }
 
-// A star comes in the same two colors.
-pub table Rosette | title: Str     | star_title: Str {
-  blue            | "Blue rosette" | "Blue star"
-  gold            | "Gold rosette" | "Gold star"
-}
-
-pub fn rosette_for(harvests: Size, par: Size) -> Rosette {
-  if harvests <= par { :gold } else { :blue }
-}
-
-// A win earns gold just when it can't be done in fewer harvests.
-pub proof fn gold_is_fewest(season: Season, game: Game) {
-  require identical(game.puzzle.value, season.puzzle) and game.is_won()
-  claim (rosette_for(game.harvests.size, season.par()) == :gold)
-    == not season.puzzle.start().can_win_within(game.harvests.size - 1)
-}
-
-pub fn Diary.chapter_rosette(self, index: ChapterIndex) -> Rosette? {
-  rosette_for(try @best(Choice.chapter(index).name()), chapters[index].season.par())
-}
-
 pub fn Diary.star(self, name: Str, par: Size) -> Rosette? {
   claim (result is none) == (@unaided(name) is none)
   claim (result == :gold) == (@unaided(name) is some(harvests) and harvests <= par)
@@ -283,14 +260,4 @@ pub fn Diary.star(self, name: Str, par: Size) -> Rosette? {
 // Whether a hint now would cost a star that could still be earned.
 pub fn Diary.has_star_at_stake(self, name: Str, par: Size) -> Bool {
   @hints(name) == 0 and @star(name, par) != :gold
-}
-
-// The first chapter without a rosette, looking from `from` onward and then from the start.
-pub fn Diary.next_chapter(self, from: Size) -> Choice? {
-  for step in 0..chapters.size {
-    index = (from + step) % chapters.size
-    if @chapter_rosette(index) is none { return :chapter(index) }
-  }
-
-  none
 }

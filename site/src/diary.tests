@@ -1,3 +1,6 @@
+import ./almanac { chapters }
+import ./progress { chapter_rosette }
+
 fn first_puzzle() -> Puzzle { chapters[0].season.puzzle }
 
 fn played(moves: [Cell]) -> Game {
@@ -7,13 +10,13 @@ fn played(moves: [Cell]) -> Game {
 test "a rosette turns from blue to gold, and outlasts a worse game" {
   var diary = Diary {}
   diary.record("1", played([9]))
-  expect diary.chapter_rosette(0) is none and diary.game("1", first_puzzle()) == played([9])
+  expect chapter_rosette(diary, 0) is none and diary.game("1", first_puzzle()) == played([9])
   diary.record("1", played([9, 17, 7, 0]))
-  expect diary.chapter_rosette(0) == :blue
+  expect chapter_rosette(diary, 0) == :blue
   diary.record("1", played([9, 17, 0]))
   diary.record("1", played([9, 17, 7, 0]))
   diary.record("1", played([]))
-  expect diary.chapter_rosette(0) == :gold and diary.chapter_rosette(1) is none
+  expect chapter_rosette(diary, 0) == :gold and chapter_rosette(diary, 1) is none
 }
 
 test "a star turns from blue to gold, but only before the season's first hint" {
@@ -26,7 +29,7 @@ test "a star turns from blue to gold, but only before the season's first hint" {
   var hinted = copy diary
   hinted.count_hint("1", first_puzzle())
   hinted.record("1", played([9, 17, 0]))
-  expect hinted.star("1", 3) == :blue and hinted.chapter_rosette(0) == :gold
+  expect hinted.star("1", 3) == :blue and chapter_rosette(hinted, 0) == :gold
   expect hinted.hints("1") == 1
 
   diary.count_hint("2", chapters[1].season.puzzle)
@@ -39,14 +42,6 @@ test "saved moves that the rules refuse give a fresh game" {
   var diary = Diary {}
   diary.entries["1"] = Entry { moves: [9, 400] }
   expect diary.game("1", first_puzzle()) == played([])
-}
-
-test "the next chapter is one that hasn't been won, until they all have" {
-  var diary = Diary {}
-  for number in [1, 3, 12] { diary.entries["{number}"] = Entry { best: 9 } }
-  expect diary.next_chapter(2) == :chapter(3) and diary.next_chapter(11) == :chapter(1)
-  for number in 1..=12 { diary.entries["{number}"] = Entry { best: 9 } }
-  expect diary.next_chapter(0) is none
 }
 
 fn read_back(text: Str) -> Text? { Diary.read(text).map(diary => json.encode(diary)) }

@@ -4,11 +4,12 @@ import icons { Icon }
 import widgets/toasts
 import ./answer
 import ./art
-import ./diary { rosette_for }
 import ./hints
 import ./motion
 import ./picker
 import ./play
+import ./progress { next_chapter }
+import ./rosette { rosette_for }
 import ./saves
 
 pub var is_put_away = false
@@ -35,7 +36,7 @@ view Won(on.browse) {
   live rosette = rosette_for(@harvests, play.season.par())
   live star = saves.diary.star(play.choice.name(), play.season.par())
   live hints = saves.diary.hints(play.choice.name())
-  live is_year_done = play.choice is :chapter(_) and saves.diary.next_chapter(0) is none
+  live is_year_done = play.choice is :chapter(_) and next_chapter(saves.diary) is none
 
   <div class="awards">
     <art.Prize rosette={@rosette}/>
@@ -75,7 +76,7 @@ view SeeComb() {
 }
 
 view Onward(on.browse) {
-  if play.choice is :chapter(index) and saves.diary.next_chapter(index) is some(next) {
+  if play.choice is :chapter(index) and next_chapter(saves.diary, from: index) is some(next) {
     // A second click is the rest of a double click on the link that opened this season.
     <a
       class="button primary"

@@ -10,6 +10,7 @@ import ./focus
 import ./geometry
 import ./picture
 import ./play
+import ./progress { chapter_rosette }
 import ./saves
 import ./wild { Grade }
 
@@ -86,7 +87,7 @@ view ChapterLink(index: ChapterIndex, on.pick) {
     </svg>
     <span>"{index + 1}. {chapters[index].title}"</span>
     <div class="awards">
-      if saves.diary.chapter_rosette(index) is some(rosette) { <art.Prize rosette={rosette}/> }
+      if chapter_rosette(saves.diary, index) is some(rosette) { <art.Prize rosette={rosette}/> }
       if @star is some(color) { <art.Star color={color}/> }
     </div>
   </a>

@@ -6,6 +6,7 @@ import ./choice { Choice }
 import ./flow { Flow }
 import ./frame { Cell }
 import ./motion
+import ./progress { next_chapter }
 import ./saves
 
 pub var choice = choice_in_address()
@@ -23,7 +24,7 @@ pub live aimed_patch = @settled_aim.map(cell => @game.comb.patch_at(cell)) else 
 pub fn link_to(target: Choice) -> Href { "?season={target.name()}" }
 
 fn choice_in_address() -> Choice {
-  Choice.named(router.query("season") else "") else saves.diary.next_chapter(0) else :chapter(0)
+  Choice.named(router.query("season") else "") else next_chapter(saves.diary) else :chapter(0)
 }
 
 task follow_address {

@@ -1,10 +1,10 @@
 // A season's answer: a shortest way from its start, a month at a time.
 import ./comb { Comb, same_harvest }
-import ./diary { rosette_for }
 import ./frame { Cell }
 import ./game { Game }
 import ./honey { Batch }
 import ./position { Position, carries_on }
+import ./rosette { rosette_for }
 import ./season { Season }
 
 part proofs/walkthrough

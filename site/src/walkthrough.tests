@@ -1,5 +1,4 @@
 import ./almanac { chapters }
-import ./diary { rosette_for }
 import ./wild { Grade }
 import ./words
 

@@ -1,0 +1,13 @@
+import json
+
+fn diary_with_wins(numbers: [Int]) -> Diary {
+  entries = numbers.map(number => json.quote("{number}") + `:{"best":9}`)
+  Diary.read(`{"entries":{` + entries.join(",") + "}}") else panic("that's a diary")
+}
+
+test "the next chapter is one that hasn't been won, until they all have" {
+  diary = diary_with_wins([1, 3, 12])
+  expect next_chapter(diary, from: 2) == :chapter(3)
+  expect next_chapter(diary, from: 11) == :chapter(1)
+  expect next_chapter(diary_with_wins(List.filled_by(12, index => index + 1))) is none
+}
