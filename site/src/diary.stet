@@ -5,6 +5,9 @@ import ./frame { Cell }
 import ./game { Game, Puzzle, moves_settle_game, replay }
 import ./rosette { Rosette, rosette_for }
 
+// These are parts, and not modules, so that the entries can stay private.
+part diary/reading, diary/unsaved
+
 // `best` is the fewest harvests in which the player has filled every order, and `unaided` is the
 // fewest before any hint. `hints` is none, and so isn't written, until there has been one.
 pub data Entry {
@@ -15,6 +18,15 @@ pub data Entry {
 }
 
 Entry is Json
+
+// It has the game of the one with the better result, the better star and the higher count.
+fn Entry.merged(self, other: Entry) -> Entry {
+  Entry {
+    ..if beats(other.best, @best) { other } else { self },
+    unaided: if beats(other.unaided, @unaided) { other.unaided } else { @unaided },
+    hints: if (other.hints else 0) > (@hints else 0) { other.hints } else { @hints },
+  }
+}
 
 // The entries are private, so that other modules change them only through `record` and
 // `count_hint`.
@@ -45,133 +57,6 @@ spec fn is_as_good(harvests: Size?, other: Size?) -> Bool {
 pub Diary is Json
 
 pub fn Diary.new() -> Diary { Diary {} }
-
-// Reads saved text, and leaves out each unknown name and each entry that can't be read. It returns
-// none if the text isn't a diary at all.
-pub fn Diary.read(text: Str) -> Diary? {
-  claim if json.try_decode<Diary>(text) is some(whole) and not whole.entries.is_empty() {
-    identical(result, some(whole))
-  }
-
-  // Text with no object of entries decodes as an empty diary too.
-  if json.try_decode<Diary>(text) is some(whole) and not whole.entries.is_empty() { return whole }
-  Diary.of(try readable_entries(text))
-}
-
-fn readable_entries(text: Str) -> List<(Text, Entry)>? {
-  // Without these, one entry with a repeated name or too much nesting would fail the whole text.
-  options = json.Options { allow_duplicates: true, keep_deeper_raw: true }
-  document = json.parse_with(text, options) catch _ { return none }
-  fields = (try document.root().as_object()).list().filter(field => field.name == "entries")
-  objects = fields.filter_map(field => field.value.as_object())
-  if objects.is_empty() { return none }
-  objects.flat_map(members => members.list()).filter_map(member => {
-    (Text(member.name), try json.try_decode<Entry>(member.value.json()))
-  })
-}
-
-// If a season has several entries, it gets the game of the one with the best result, the best star
-// and the highest count.
-fn Diary.of(entries: [(Text, Entry)]) -> Diary {
-  // No entry is lost, no result or star is lost or made worse, and no count is lowered.
-  claim every (name, entry) in entries {
-    result.entries.has(name)
-      and is_as_good(result.best(name), entry.best)
-      and is_as_good(result.unaided(name), entry.unaided)
-      and result.hints(name) >= (entry.hints else 0)
-  }
-
-  // Nothing is made up.
-  claim every name, kept in result.entries {
-    (any (its, entry) in entries {
-      its == name and entry.moves == kept.moves and entry.best == kept.best
-    })
-      and (any (its, entry) in entries { its == name and entry.unaided == kept.unaided })
-      and (any (its, entry) in entries { its == name and entry.hints == kept.hints })
-  }
-
-  var diary = Diary()
-  for (name, entry) in entries {
-    diary.entries[name] = if diary.entries.get(name) is some(kept) {
-      kept.merged(entry)
-    } else {
-      entry
-    }
-  }
-
-  diary
-}
-
-fn Entry.merged(self, other: Entry) -> Entry {
-  Entry {
-    ..if beats(other.best, @best) { other } else { self },
-    unaided: if beats(other.unaided, @unaided) { other.unaided } else { @unaided },
-    hints: if (other.hints else 0) > (@hints else 0) { other.hints } else { @hints },
-  }
-}
-
-// Any win beats none, and one with fewer harvests beats one with more.
-fn beats(harvests: Size?, other: Size?) -> Bool {
-  harvests is some(ours) and (other is not some(theirs) or ours < theirs)
-}
-
-// What a tab is left with when a save fails: the diary that it couldn't save, and the seasons in
-// which it has harvested or gone back since its last save that worked.
-pub data Unsaved { diary: Diary = Diary(), games: Map<Text, Puzzle> = Map() }
-
-// Adds this play to the stored diary, which other tabs may have saved to meanwhile.
-pub fn Unsaved.over(self, stored: Diary) -> Diary {
-  // Each season has the better result, the better star and the higher count.
-  claim every season: Text {
-    is_better_of(result.best(season), @diary.best(season), stored.best(season))
-      and is_better_of(result.unaided(season), @diary.unaided(season), stored.unaided(season))
-      and result.hints(season) == max(@diary.hints(season), stored.hints(season))
-  }
-
-  // It has this tab's game if this tab played one, and otherwise any stored game stands.
-  claim every season, ours in @diary.entries {
-    if @games.has(season) { result.saved_moves(season) == ours.moves }
-  }
-
-  claim every season, theirs in stored.entries {
-    if not @games.has(season) { result.saved_moves(season) == theirs.moves }
-  }
-
-  var diary = copy stored
-  for name, ours in @diary.entries {
-    theirs = stored.entries.get(name) else ours
-    moves = if @games.has(name) { ours.moves } else { theirs.moves }
-    diary.entries[name] = Entry { ..theirs.merged(ours), moves }
-  }
-
-  diary
-}
-
-spec fn is_better_of(harvests: Size?, one: Size?, other: Size?) -> Bool {
-  (harvests == one or harvests == other)
-    and is_as_good(harvests, one)
-    and is_as_good(harvests, other)
-}
-
-// Whether this text is a sound diary, and the rules allow the moves in these seasons'.
-// The other seasons' moves aren't tried, since each wild comb would have to be grown.
-pub fn is_all_readable(text: Str, seasons: Map<Text, Puzzle>) -> Bool {
-  claim result
-    == (sound_diary(text) is some(sound)
-      and every name, puzzle in seasons { puzzle.allows(sound.saved_moves(name)) })
-
-  diary = sound_diary(text) else return false
-  seasons.all((name, puzzle) => {
-    diary.entries.get(name) is not some(entry) or replay(puzzle, entry.moves) is not none
-  })
-}
-
-// It returns none unless the text has an object of entries, and the page knows all that's in it.
-fn sound_diary(text: Str) -> Diary? {
-  diary = json.decode_strict<Diary>(text) catch _ { return none }
-  if diary.entries.is_empty() and readable_entries(text) is none { return none }
-  diary
-}
 
 spec fn Diary.saved_moves(self, name: Str) -> [Cell] {
   if @entries.get(name) is some(entry) { entry.moves } else { [] }
@@ -222,6 +107,11 @@ pub fn Diary.record(edit self, name: Str, game: Game) {
   harvests = game.harvests.size
   if beats(harvests, entry.best) { entry.best = harvests }
   if (entry.hints else 0) == 0 and beats(harvests, entry.unaided) { entry.unaided = harvests }
+}
+
+// Any win beats none, and one with fewer harvests beats one with more.
+fn beats(harvests: Size?, other: Size?) -> Bool {
+  harvests is some(ours) and (other is not some(theirs) or ours < theirs)
 }
 
 // Like any save, this drops the season's moves if the rules refuse them.
