@@ -3,7 +3,7 @@ import json
 import page { StorageArea }
 import storage
 import widgets/toasts
-import ./diary { Diary, Unsaved, is_all_readable }
+import ./diary { Diary, Unsaved, is_sound }
 import ./game { Game }
 import ./play
 
@@ -46,7 +46,7 @@ fn find_damage() -> List<Damage> {
   var found = List<Damage>()
   for area in [StorageArea.unsent, StorageArea.local] {
     text = Storage.get(area, diary_key) else continue
-    if is_all_readable(text, seasons) { break }
+    if is_sound(text, seasons) { break }
     found.push(Damage { area, text })
 
     // The earlier diary only matters if this is no diary at all.

@@ -8,11 +8,39 @@ pub fn Diary.read(text: Str) -> Diary? {
     identical(result, some(whole))
   }
 
-  // Text with no object of entries decodes as an empty diary too.
-  if json.try_decode<Diary>(text) is some(whole) and not whole.entries.is_empty() { return whole }
+  if decode(text, is_strict: false) is some(whole) { return whole }
   Diary.of(try readable_entries(text))
 }
 
+// Whether this text has only what the page would write, and the rules allow these seasons' moves.
+// Text that can be read may still not be sound, as with `3.0` for 3. The other seasons' moves
+// aren't tried, since each wild comb would have to be grown.
+pub fn is_sound(text: Str, seasons: Map<Text, Puzzle>) -> Bool {
+  claim result
+    == (decode(text, is_strict: true) is some(sound)
+      and every name, puzzle in seasons { puzzle.allows(sound.saved_moves(name)) })
+
+  diary = decode(text, is_strict: true) else return false
+  seasons.all((name, puzzle) => {
+    diary.entries.get(name) is not some(entry) or replay(puzzle, entry.moves) is not none
+  })
+}
+
+// Takes all of the text as a diary, or none of it. If it's strict, it also refuses a name or a form
+// of value that the page would never write.
+fn decode(text: Str, is_strict: Bool) -> Diary? {
+  diary = if is_strict {
+    json.decode_strict<Diary>(text) catch _ { return none }
+  } else {
+    try json.try_decode<Diary>(text)
+  }
+
+  // Text with no object of entries decodes as an empty diary too.
+  if diary.entries.is_empty() and readable_entries(text) is none { return none }
+  diary
+}
+
+// It returns none if the text has no object of entries.
 fn readable_entries(text: Str) -> List<(Text, Entry)>? {
   // Without these, one entry with a repeated name or too much nesting would fail the whole text.
   options = json.Options { allow_duplicates: true, keep_deeper_raw: true }
@@ -54,25 +82,5 @@ fn Diary.of(entries: [(Text, Entry)]) -> Diary {
     }
   }
 
-  diary
-}
-
-// Whether this text is a sound diary, and the rules allow the moves in these seasons'.
-// The other seasons' moves aren't tried, since each wild comb would have to be grown.
-pub fn is_all_readable(text: Str, seasons: Map<Text, Puzzle>) -> Bool {
-  claim result
-    == (sound_diary(text) is some(sound)
-      and every name, puzzle in seasons { puzzle.allows(sound.saved_moves(name)) })
-
-  diary = sound_diary(text) else return false
-  seasons.all((name, puzzle) => {
-    diary.entries.get(name) is not some(entry) or replay(puzzle, entry.moves) is not none
-  })
-}
-
-// It returns none unless the text has an object of entries, and the page knows all that's in it.
-fn sound_diary(text: Str) -> Diary? {
-  diary = json.decode_strict<Diary>(text) catch _ { return none }
-  if diary.entries.is_empty() and readable_entries(text) is none { return none }
   diary
 }

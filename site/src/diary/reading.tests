@@ -39,7 +39,7 @@ test "among entries of any shape, just those that can be read are kept" (written
 const full_entry = `"moves":[9,17],"best":3,"unaided":4,"hints":2`
 const full_diary = "\{\"entries\":\{\"1\":\{{full_entry}},\"2\":\{\"moves\":[]}}}"
 
-fn passes_as_sound(text: Str) -> Bool { is_all_readable(text, Map()) }
+fn passes_as_sound(text: Str) -> Bool { is_sound(text, Map()) }
 
 // Leaves out punctuation, and fields that hold nothing.
 fn substance(text: Str) -> Text {
