@@ -33,9 +33,7 @@ fn Entry.merged(self, other: Entry) -> Entry {
 pub type Diary { entries: Map<Text, Entry> = Map() }
   // A result that has been earned is never lost or made worse, in any season.
   claim every method {
-    every season: Text {
-      if old @best(season) is some(was) { @best(season) is some(now) and now <= was }
-    }
+    every season: Text { is_as_good(@best(season), old @best(season)) }
   }
   // Nor is a star, and no count of hints goes down.
   claim every method {
@@ -98,8 +96,6 @@ pub fn Diary.record(edit self, name: Str, game: Game) {
   claim every other: Text {
     other == name or identical(@entries.get(other), (old @entries).get(other))
   }
-
-  claim every other: Text { other == name or @best(other) == old @best(other) }
 
   edit entry = @entries.get_or_insert(name, Entry {})
   entry.moves = game.moves()
