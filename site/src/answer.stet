@@ -2,44 +2,27 @@
 // in a season that has had a hint, and otherwise counts as the first.
 import icons { Icon }
 import widgets/dialog
-import ./choice { Choice }
 import ./focus
-import ./game { Game }
 import ./geometry
 import ./picture
 import ./play
-import ./rosette { rosette_for }
+import ./replies
 import ./saves
 import ./walkthrough { Turn, turns_of }
 import ./words
 
-// What a press of Show the answer brings up.
-type Reply = warning | answer
+live reply = replies.button_reply<List<Turn>>()
 
-// As with a hint, a reply shows only while the game is the same. Otherwise Back could show another
-// season's answer for nothing.
-var given: (Choice, Game, Reply)? = none
+// The combs to show, while the answer is open.
+pub live turns = @reply.help
 
-live reply: Reply? = if @given is some((choice, game, reply))
-    and choice == play.choice
-    and game == play.game {
-  reply
+pub live warning: Text? = if @reply.is_warning and play.has_star_at_stake {
+  "The answer is a hint, and ends {replies.stake}. Press again to see it."
 } else {
   none
 }
 
-task forget {
-  restart on play.choice, play.game
-
-  if @reply is none { @given = none }
-}
-
-live has_star_at_stake = saves.diary.has_star_at_stake(play.choice.name(), play.season.par())
-pub live is_warning = @reply == :warning and @has_star_at_stake
-pub live is_showing = @reply == :answer
-
-live is_offered = play.game.is_over()
-  and not (play.game.is_won() and rosette_for(play.game.harvests.size, play.season.par()) == :gold)
+live is_offered = play.game.is_over() and play.rosette != :gold
 
 fn ask() {
   // By the claims on `Diary.count_hint`, this changes no harvest and earns no rosette.
@@ -47,14 +30,9 @@ fn ask() {
 
   // A frozen tab may still have a card for a game that has gone.
   saves.catch_up()
-  if not @is_offered { return }
-  if @reply is none and @has_star_at_stake {
-    @given = (play.choice, play.game, :warning)
-    return
-  }
-
-  if saves.diary.hints(play.choice.name()) == 0 { saves.count_hint() }
-  @given = (play.choice, play.game, :answer)
+  if not @is_offered or @reply.warn_first() { return }
+  if play.hint_count == 0 { saves.count_hint() }
+  @reply.give(turns_of(play.season))
 }
 
 // A double click or a held Enter is one press, or it would go on before the warning had been read.
@@ -70,13 +48,11 @@ fn ignore_held_enter(event: KeyEvent) {
   if event.repeat and event.key == "Enter" { event.prevent_default() }
 }
 
-pub view Answer() {
-  live turns = turns_of(play.season)
-
+pub view Answer(turns: [Turn]) {
   <dialog.Dialog
     class="answer"
     aria-labelledby="answer-title"
-    on.close={@given = none}
+    on.close={@reply.clear()}
     on.keydown={
       focus.note_key()
 
@@ -86,12 +62,12 @@ pub view Answer() {
   >
     <header>
       <h2 id="answer-title">"One way to gold"</h2>
-      <button class="ghost icon" aria-label="Close" on.click={@given = none}>
+      <button class="ghost icon" aria-label="Close" on.click={@reply.clear()}>
         <Icon name={icons.x}/>
       </button>
     </header>
     <ol>
-      for month, turn in @turns key month {
+      for month, turn in turns key month {
         <li><Figure turn={turn} caption={words.caption(play.season.puzzle, month, turn)}/></li>
       }
     </ol>

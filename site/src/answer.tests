@@ -7,7 +7,7 @@ with test_tabs
 
 const button = "Show the answer"
 
-const warning =
+const star_warning =
   "The answer is a hint, and ends this season’s chance of a star. Press again to see it."
 
 fn open_season(season: Str, diary: Str) -> BrowserTab {
@@ -119,7 +119,7 @@ test "with no hint yet, the answer warns and then counts as one, so copying it e
   tab = open_tab("/")
   harvest(tab, moves)
   tab.click(button)
-  words = if kept.is_empty() { warning } else { warning.replace("a star", "a gold star") }
+  words = if kept.is_empty() { star_warning } else { star_warning.replace("a star", "a gold star") }
   expect tab.texts(css(".ending p")) == [words] and captions(tab).is_empty()
   expect saved_diary(tab).hints("1") == 0
   for _ in 0..2 {
@@ -145,7 +145,7 @@ test "the warning alone costs nothing, and once there's a gold star there's none
   expect stars(tab) == ["1 gold"]
   tab.click("Start over")
   harvest(tab, [9, 10, 10, 10])
-  expect not tab.is_visible(warning)
+  expect not tab.is_visible(star_warning)
   tab.click(button)
   expect captions(tab).size == 3 and saved_diary(tab).hints("1") == 1
   tab.click("Close")
@@ -203,11 +203,11 @@ test "a double click is one press, wherever its second half lands" {
 test "the answer's warning and Hint's don't stand in for each other" {
   tab = open_season("1", lost_unaided)
   for control in each(["Hint", button], [button, "Hint"]) { tab.click(control) }
-  expect tab.is_visible(warning) and saved_diary(tab).hints("1") == 0
+  expect tab.is_visible(star_warning) and saved_diary(tab).hints("1") == 0
 
   // Once a hint is taken, there's nothing left to warn of.
   tab.click("Hint")
-  expect not tab.is_visible(warning)
+  expect not tab.is_visible(star_warning)
   tab.click(button)
   expect captions(tab).size == 3 and saved_diary(tab).hints("1") == 1
 }
@@ -219,13 +219,13 @@ test "Back, a reload or another tab's move takes the warning or the answer away 
   tab.click("Seasons")
   tab.click("1. The Back Garden")
   for _ in 0..presses { tab.click(button) }
-  expect if presses == 1 { tab.is_visible(warning) } else { captions(tab).size == 3 }
+  expect if presses == 1 { tab.is_visible(star_warning) } else { captions(tab).size == 3 }
   match each("back", "reload", "move") {
     "back" => {
       tab.back()
       expect tab.is_visible("The Allotments")
         and captions(tab).is_empty()
-        and not tab.is_visible(warning)
+        and not tab.is_visible(star_warning)
       tab.forward()
     }
     "reload" => tab.reload()
@@ -237,7 +237,7 @@ test "Back, a reload or another tab's move takes the warning or the answer away 
     }
   }
 
-  expect tab.is_visible(button) and captions(tab).is_empty() and not tab.is_visible(warning)
+  expect tab.is_visible(button) and captions(tab).is_empty() and not tab.is_visible(star_warning)
   expect saved_diary(tab).hints("1") == presses - 1 and saved_diary(tab).hints("2") == 0
 }
 

@@ -78,7 +78,7 @@ view Page() {
     </main>
     if @overlay == :picker { <Picker on.close={@overlay = none}/> }
     if @overlay == :help { <Help on.close={@overlay = none}/> }
-    if answer.is_showing { <Answer/> }
+    if answer.turns is some(turns) { <Answer turns={turns}/> }
     <toasts.ToastList/>
   </div>
 }

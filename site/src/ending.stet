@@ -4,12 +4,11 @@ import icons { Icon }
 import widgets/toasts
 import ./answer
 import ./art
-import ./hints
 import ./motion
 import ./picker
 import ./play
 import ./progress { next_chapter }
-import ./rosette { rosette_for }
+import ./rosette { Rosette }
 import ./saves
 
 pub var is_put_away = false
@@ -27,37 +26,38 @@ task bring_back {
 
 pub view Ending(on.browse) {
   <section id="ending" class="ending panel" tabindex="-1" autofocus aria-labelledby="ending-title">
-    if play.game.is_won() { <Won on.browse={on.browse()}/> } else { <Lost/> }
+    if play.rosette is some(rosette) {
+      <Won rosette={rosette} on.browse={on.browse()}/>
+    } else {
+      <Lost/>
+    }
   </section>
 }
 
-view Won(on.browse) {
+view Won(rosette: Rosette, on.browse) {
   live harvests = play.game.harvests.size
-  live rosette = rosette_for(@harvests, play.season.par())
-  live star = saves.diary.star(play.choice.name(), play.season.par())
-  live hints = saves.diary.hints(play.choice.name())
   live is_year_done = play.choice is :chapter(_) and next_chapter(saves.diary) is none
 
   <div class="awards">
-    <art.Prize rosette={@rosette}/>
-    if @star is some(color) { <art.Star color={color}/> }
+    <art.Prize rosette={rosette}/>
+    if play.star is some(color) { <art.Star color={color}/> }
   </div>
   <h2 id="ending-title">
-    if @is_year_done { "A whole year of honey!" } else { "{@rosette.title}!" }
+    if @is_year_done { "A whole year of honey!" } else { "{rosette.title}!" }
   </h2>
   <Remark>
     "You jarred {play.game.puzzle.orders.sum(order => order.measures)} measures in {@harvests} harvests. "
-    match @rosette {
+    match rosette {
       :gold => "It can’t be done in fewer."
       :blue => "Do it in {play.season.par()} for gold."
     }
-    if @hints > 0 {
-      " " <span class="hints">"With {@hints.with_noun("hint", "hints")}."</span>
+    if play.hint_count > 0 {
+      " " <span class="hints">"With {play.hint_count.with_noun("hint", "hints")}."</span>
     }
   </Remark>
   <div class="row">
     <Onward on.browse={on.browse()}/>
-    if @rosette == :blue { <button on.click={play.go_back(0)}>"Try for gold"</button> }
+    if rosette == :blue { <button on.click={play.go_back(0)}>"Try for gold"</button> }
     <answer.Offer/>
   </div>
   <div class="row asides">
@@ -109,10 +109,8 @@ view Lost() {
 // The answer's warning is laid in place of these words, so that the button stays where it is.
 view Remark(children: view()) {
   <div class="remark">
-    <p class.covered={answer.is_warning}>children()</p>
-    if answer.is_warning {
-      <p role="alert">"The answer is a hint, and ends {hints.stake}. Press again to see it."</p>
-    }
+    <p class.covered={answer.warning is not none}>children()</p>
+    if answer.warning is some(warning) { <p role="alert">{warning}</p> }
   </div>
 }
 

@@ -7,13 +7,27 @@ import ./flow { Flow }
 import ./frame { Cell }
 import ./motion
 import ./progress { next_chapter }
+import ./rosette { Rosette, rosette_for }
 import ./saves
 
 pub var choice = choice_in_address()
 pub live season = @choice.season()
+live name = @choice.name()
 
 // The diary is the only record of the game, so a reload or a second tab shows the same one.
-pub live game = saves.diary.game(@choice.name(), @season.puzzle)
+pub live game = saves.diary.game(@name, @season.puzzle)
+
+// What this game has won. The season's best may be better.
+pub live rosette: Rosette? = if @game.is_won() {
+  rosette_for(@game.harvests.size, @season.par())
+} else {
+  none
+}
+
+// What the diary says of the open season.
+pub live star = saves.diary.star(@name, @season.par())
+pub live hint_count = saves.diary.hints(@name)
+pub live has_star_at_stake = saves.diary.has_star_at_stake(@name, @season.par())
 
 // The cell that the player is thinking of harvesting, and what would come of it.
 pub var aim: Cell? = none
