@@ -1,6 +1,8 @@
 import test_tabs { BrowserTab, css, open_tab, role, wait }
+import ./diaries { diary_of, entry }
 import ./helpers {
-  cell, diary_key, drawn_honey, harvest, rosettes, saved_diary, show, stars, status,
+  cell, drawn_honey, harvest, open_game, reopen_game, rosettes, saved_diary, saved_text, show,
+  stars, status, store_diary,
 }
 
 with test_tabs
@@ -9,13 +11,6 @@ const button = "Show the answer"
 
 const star_warning =
   "The answer is a hint, and ends this season’s chance of a star. Press again to see it."
-
-fn open_season(season: Str, diary: Str) -> BrowserTab {
-  tab = open_tab("/")
-  tab.store(:unsent, diary_key, diary)
-  tab.visit("/?season={season}")
-  tab
-}
 
 fn captions(tab: BrowserTab) -> List<Text> { tab.texts(css(".answer figcaption")) }
 fn figure(month: Int) -> Text { ".answer li:nth-child({month + 1})" }
@@ -49,7 +44,7 @@ test "a lost season shows its answer, and the keys lead back to the same card an
   harvest(tab, [9, 10, 10])
   for _ in 0..2 { tab.press("h") }
   harvest(tab, [10])
-  (saved, calendar) = (tab.stored(:unsent, diary_key), tab.texts(css(".calendar .past small")))
+  (saved, calendar) = (saved_text(tab), tab.texts(css(".calendar .past small")))
   tab.click(button)
   expect tab.name_of(role(:dialog)) == "One way to gold"
   expect captions(tab)
@@ -66,7 +61,7 @@ test "a lost season shows its answer, and the keys lead back to the same card an
   expect calendar.size == 4 and tab.texts(css(".calendar .past small")) == calendar
   tab.reload()
   expect tab.texts(css(".calendar .past small")) == calendar and rosettes(tab).is_empty()
-  expect tab.stored(:unsent, diary_key) == saved
+  expect saved_text(tab) == saved
 
   tab.press_in("Try again", "enter")
   for number in [9, 17, 0] {
@@ -78,8 +73,8 @@ test "a lost season shows its answer, and the keys lead back to the same card an
 }
 
 test "a blue rosette's card shows the answer, and stays blue" {
-  diary = `{"entries":{"2":{"moves":[5,6,14,3,6],"best":5,"hints":3}}}`
-  tab = open_season("2", diary)
+  diary = diary_of([entry("2", moves: [5, 6, 14, 3, 6], best: 5, hints: 3)])
+  tab = open_game("2", diary: diary)
   tab.click(button)
   expect captions(tab) == [
     "May: 2 heather",
@@ -89,17 +84,18 @@ test "a blue rosette's card shows the answer, and stays blue" {
   ]
   tab.click("Close")
   expect tab.name_of(css(".ending .prize")) == "Blue rosette" and rosettes(tab) == ["2 blue"]
-  expect tab.stored(:unsent, diary_key) == diary
+  expect saved_text(tab) == diary
 }
 
 test "in a wild and a daily comb, following the pictures gives each in turn, and then gold" {
   set_time_limit(3m)
   (season, months) =
     each(("gentle-1", "May June July August"), ("2027-03-01", "April May June July August"))
-  tab = open_season(
-    season,
-    `{"entries":{"gentle-1":{"moves":[0,0,0,0,0],"hints":1},"2027-03-01":{"moves":[0,0,0,0,0,0],"hints":2}}}`,
-  )
+  lost = diary_of([
+    entry("gentle-1", moves: [0, 0, 0, 0, 0], hints: 1),
+    entry("2027-03-01", moves: [0, 0, 0, 0, 0, 0], hints: 2),
+  ])
+  tab = open_game(season, diary: lost)
   tab.click(button)
   expect captions(tab).map(caption => Text(caption.cut(':').0)).join(" ") == months
   shown = pictures(tab)
@@ -138,7 +134,7 @@ test "with no hint yet, the answer warns and then counts as one, so copying it e
 
 test "the warning alone costs nothing, and once there's a gold star there's none" {
   set_time_limit(2m)
-  tab = open_season("1", `{"entries":{"1":{"moves":[9,10,10,10]}}}`)
+  tab = open_game("1", diary: diary_of([entry("1", moves: [9, 10, 10, 10])]))
   tab.click(button)
   tab.click("Try again")
   harvest(tab, [9, 17, 0])
@@ -152,7 +148,8 @@ test "the warning alone costs nothing, and once there's a gold star there's none
   expect stars(tab) == ["1 gold"]
 }
 
-const lost_unaided = `{"entries":{"1":{"moves":[9,10,10,10]},"2":{"moves":[0,0,0,0,0]}}}`
+const lost_unaided =
+  diary_of([entry("1", moves: [9, 10, 10, 10]), entry("2", moves: [0, 0, 0, 0, 0])])
 
 test "Tab and Enter lead from the card to the answer" {
   tab = open_tab("/")
@@ -161,7 +158,7 @@ test "Tab and Enter lead from the card to the answer" {
 }
 
 test "a held key is one press, which warns, opens the answer or shuts it" {
-  tab = open_season("1", lost_unaided)
+  tab = open_game("1", diary: lost_unaided)
   (opener, closer) = each(("enter", "enter"), ("space", "escape"))
   tab.focus(button)
   for (key, combs, hints) in [(opener, 0, 0), (opener, 3, 1), (closer, 0, 1)] {
@@ -177,15 +174,14 @@ test "a held key is one press, which warns, opens the answer or shuts it" {
 test "a double click is one press, wherever its second half lands" {
   set_time_limit(3m)
   tab = open_tab("/")
-  entry = each(
-    `{"moves":[9,10,10,10]}`,
-    `{"moves":[9,17,7,0]}`,
-    `{"moves":[9,17,7,0],"best":4,"unaided":4}`,
+  played = each(
+    entry("1", moves: [9, 10, 10, 10]),
+    entry("1", moves: [9, 17, 7, 0]),
+    entry("1", moves: [9, 17, 7, 0], best: 4, unaided: 4),
   )
   for (width, height) in [(375, 667), (844, 390), (1280, 800), (1920, 1600)] {
     tab.resize(width, height)
-    tab.store(:unsent, diary_key, "\{\"entries\":\{\"1\":{entry}}}")
-    tab.visit("/?season=1")
+    reopen_game(tab, "1", diary_of([played]))
     wait(1s)
     place = tab.bounding_box(button)
     for (control, combs, hints) in [(button, 0, 0), (button, 3, 1), ("Close", 0, 1)] {
@@ -201,7 +197,7 @@ test "a double click is one press, wherever its second half lands" {
 }
 
 test "the answer's warning and Hint's don't stand in for each other" {
-  tab = open_season("1", lost_unaided)
+  tab = open_game("1", diary: lost_unaided)
   for control in each(["Hint", button], [button, "Hint"]) { tab.click(control) }
   expect tab.is_visible(star_warning) and saved_diary(tab).hints("1") == 0
 
@@ -215,7 +211,7 @@ test "the answer's warning and Hint's don't stand in for each other" {
 test "Back, a reload or another tab's move takes the warning or the answer away for good" {
   set_time_limit(2m)
   presses = each(1, 2)
-  tab = open_season("2", lost_unaided)
+  tab = open_game("2", diary: lost_unaided)
   tab.click("Seasons")
   tab.click("1. The Back Garden")
   for _ in 0..presses { tab.click(button) }
@@ -242,20 +238,20 @@ test "Back, a reload or another tab's move takes the warning or the answer away 
 }
 
 test "a frozen tab counts no answer for a game that has gone, and doesn't bring that game back" {
-  tab = open_season("1", lost_unaided)
+  tab = open_game("1", diary: lost_unaided)
   tab.click(button)
   newer = each(
-    `{"entries":{"1":{"moves":[9]}}}`,
-    `{"entries":{"1":{"moves":[9,17,0],"best":3,"unaided":3}}}`,
+    diary_of([entry("1", moves: [9])]),
+    diary_of([entry("1", moves: [9, 17, 0], best: 3, unaided: 3)]),
   )
-  tab.store(:unsent, diary_key, newer, is_heard: false)
+  store_diary(tab, newer, is_heard: false)
   tab.click(button)
   expect captions(tab).is_empty() and not tab.is_visible(button)
-  expect tab.stored(:unsent, diary_key) == newer
+  expect saved_text(tab) == newer
 }
 
 test "with full storage the answer still shows, and that tab still earns no star" {
-  tab = open_season("1", lost_unaided)
+  tab = open_game("1", diary: lost_unaided)
   tab.set_storage_full(true)
   for _ in 0..2 { tab.click(button) }
   expect captions(tab).size == 3
@@ -278,5 +274,5 @@ test "seeing the answer leaves a hint that's showing, and its way back" {
   expect saved_diary(tab).hints("1") == 1
   tab.click("Back to June")
   expect tab.count(css(".ending")) == 0
-  expect tab.stored(:unsent, diary_key) == `{"entries":{"1":{"moves":[9],"hints":1}}}`
+  expect saved_text(tab) == `{"entries":{"1":{"moves":[9],"hints":1}}}`
 }

@@ -5,7 +5,7 @@ import test_tabs { BrowserTab, css, open_tab }
 import ./almanac { chapters }
 import ./diary { Diary }
 import ./game { replay }
-import ./helpers { diary_key }
+import ./helpers { open_game, reopen_game, saved_text }
 
 with test_tabs
 
@@ -25,25 +25,18 @@ fn diary_with(progress: Progress) -> Diary {
 }
 
 // The season that's open, without a wild comb's random number, and all that's saved.
-fn outcome(tab: BrowserTab) -> (Text, Text?) {
-  (tab.address().cut('-').0, tab.stored(:unsent, diary_key))
-}
+fn outcome(tab: BrowserTab) -> (Text, Text?) { (tab.address().cut('-').0, saved_text(tab)) }
 
-// Tries each of these controls on the screen that `show` brings up.
-fn expect_same_as_one_click(tab: BrowserTab, controls: [Text], show: fn()) {
+// Tries each of these controls on the screen that `bring_up` draws.
+fn expect_same_as_one_click(tab: BrowserTab, controls: [Text], bring_up: fn()) {
   for control in controls {
-    show()
+    bring_up()
     tab.click(control)
     once = outcome(tab)
-    show()
+    bring_up()
     tab.double_click(control)
     expect outcome(tab) == once
   }
-}
-
-fn open_first_season(tab: BrowserTab, diary: Diary) {
-  tab.store(:unsent, diary_key, json.encode(diary))
-  tab.visit("/?season=1")
 }
 
 test "in the list of seasons, a double click does just what one click does" {
@@ -54,7 +47,7 @@ test "in the list of seasons, a double click does just what one click does" {
   controls = links.map(link => css(".picker a", showing: link))
     + ["Play today’s", "Gentle", "Tricky", "Fiendish", "Close"]
   expect_same_as_one_click(tab, controls, () => {
-    open_first_season(tab, diary)
+    reopen_game(tab, "1", json.encode(diary))
     tab.click("Seasons")
     expect tab.count(css(".picker :is(a, button)")) == controls.size
   })
@@ -79,7 +72,7 @@ test "on a season's last card, a double click does just what one click does" {
   diary.record("1", replay(chapters[0].season.puzzle, moves) else panic("a move was refused"))
   tab = open_tab("/")
   expect_same_as_one_click(tab, controls, () => {
-    open_first_season(tab, diary)
+    reopen_game(tab, "1", json.encode(diary))
     expect tab.count(css(".ending :is(a, button)")) == controls.size
   })
 }
@@ -89,9 +82,7 @@ test "a double click on a season that's won doesn't go on to the next, or put it
   season = chapters[8].season
   var diary = Diary()
   diary.record("9", replay(season.puzzle, season.solution) else panic("a move was refused"))
-  tab = open_tab("/")
-  open_first_season(tab, diary)
-  tab.visit("/?season=9")
+  tab = open_game("9", diary: json.encode(diary))
   under = tab.bounding_box(control)
   tab.visit("/?season=1")
   tab.click("Seasons")

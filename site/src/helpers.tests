@@ -1,8 +1,49 @@
 // Steps and questions that the page's tests share.
-import test_tabs { BrowserTab, css, wait }
+import test_tabs { BrowserTab, TabStorageArea, css, open_blank_tab, wait }
 import ./diary { Diary }
 
 pub const diary_key = "a-year-of-honey.diary"
+
+// Opens a season in a new tab. A test that needs nothing set up first can call `open_tab`.
+// `earlier` is an earlier release's diary, and if either diary is left out, whatever is stored
+// stays.
+pub fn open_game(
+  season: Str = "1",
+  diary: Str? = none,
+  earlier: Str? = none,
+  has_touch_screen: Bool = false,
+  has_reduced_motion: Bool = false,
+) -> BrowserTab {
+  tab = open_blank_tab()
+  if has_touch_screen { tab.add_touch_screen() }
+  if has_reduced_motion { tab.set_reduced_motion(true) }
+
+  // A test can't reach the storage until the page has been there.
+  if diary is not none or earlier is not none { tab.visit("/") }
+  if diary is not none { store_diary(tab, diary) }
+  if earlier is not none { store_diary(tab, earlier, area: :local) }
+  tab.visit("/?season={season}")
+  tab
+}
+
+// Starts again from this diary, in a tab that's already open.
+pub fn reopen_game(tab: BrowserTab, season: Str, diary: Str) {
+  store_diary(tab, diary)
+  tab.visit("/?season={season}")
+}
+
+// The page takes this as another tab's save, unless it isn't heard, as by a tab that's frozen.
+pub fn store_diary(
+  tab: BrowserTab,
+  text: Str?,
+  area: TabStorageArea = :unsent,
+  is_heard: Bool = true,
+) {
+  tab.store(area, diary_key, text, is_heard: is_heard)
+}
+
+pub fn saved_text(tab: BrowserTab) -> Text? { tab.stored(:unsent, diary_key) }
+pub fn saved_diary(tab: BrowserTab) -> Diary { Diary.read(saved_text(tab) else "") else Diary() }
 
 pub const screen_sizes = [(320, 640), (390, 800), (768, 1024), (844, 390), (1280, 720)]
 
@@ -24,10 +65,7 @@ pub const warning: List<Text> = [
 ]
 
 pub const unsaved_notice = "Your play isn’t being saved."
-
-pub fn saved_diary(tab: BrowserTab) -> Diary {
-  Diary.read(tab.stored(:unsent, diary_key) else "") else Diary()
-}
+pub const damage_notice = "Some of your saved play couldn’t be read."
 
 // The honey that's drawn under each cell's button, as letters in the order of the cells.
 pub fn drawn_honey(tab: BrowserTab, picture: Str = ".board") -> Text {

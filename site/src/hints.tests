@@ -1,6 +1,7 @@
 import test_tabs { BrowserTab, css, open_tab, wait }
 import ./geometry
-import ./helpers { diary_key, drawn_honey, harvest, saved_diary, status, warning }
+import ./diaries { diary_of, entry }
+import ./helpers { drawn_honey, harvest, saved_diary, saved_text, status, store_diary, warning }
 import ./shapes { Shape }
 
 with test_tabs
@@ -19,7 +20,7 @@ fn hinted_cells(tab: BrowserTab) -> List<Int> {
 test "after a warning, each press shows and counts a step, and only the third points to a patch" {
   tab = open_tab("/?season=2")
   tab.click("Hint")
-  expect status(tab) == warning and tab.stored(:unsent, diary_key) is none
+  expect status(tab) == warning and saved_text(tab) is none
   for before, line in [
     way_to_gold,
     "Fill 4 lime next, in June.",
@@ -177,7 +178,7 @@ test "a hint stays while another tab takes one, or plays another season" {
 test "a frozen tab counts no step for a game that another has moved on from" {
   tab = open_tab("/")
   tab.press("h")
-  tab.store(:unsent, diary_key, `{"entries":{"1":{"moves":[9]}}}`, is_heard: false)
+  store_diary(tab, diary_of([entry("1", moves: [9])]), is_heard: false)
   tab.press("h")
   expect status(tab) == warning and saved_diary(tab).hints("1") == 0
   tab.press("h")
@@ -193,5 +194,5 @@ test "with storage that's full, a hint is still counted, and the next save that 
     == ["Fill 5 clover next, in July.", "From here, the orders take 2 more harvests."]
   tab.set_storage_full(false)
   harvest(tab, [17, 0])
-  expect tab.stored(:unsent, diary_key) == `{"entries":{"1":{"moves":[9,17,0],"best":3,"hints":2}}}`
+  expect saved_text(tab) == `{"entries":{"1":{"moves":[9,17,0],"best":3,"hints":2}}}`
 }

@@ -1,8 +1,8 @@
-import json
+import ./diaries { diary_of, entry }
 
 fn diary_with_wins(numbers: [Int]) -> Diary {
-  entries = numbers.map(number => json.quote("{number}") + `:{"best":9}`)
-  Diary.read(`{"entries":{` + entries.join(",") + "}}") else panic("that's a diary")
+  text = diary_of(numbers.map(number => entry("{number}", best: 9)))
+  Diary.read(text) else panic("that's a diary")
 }
 
 test "the next chapter is one that hasn't been won, until they all have" {

@@ -1,11 +1,13 @@
 // Only a win made before its season's first hint earns a star.
 import test_tabs { BrowserTab, css, open_tab }
 import ./choice { Choice }
-import ./helpers { card, diary_key, harvest, rosettes, stars, status, warning }
+import ./diaries { diary_of, entry }
+import ./helpers {
+  card, damage_notice, harvest, open_game, reopen_game, rosettes, saved_text, stars, status,
+  store_diary, warning,
+}
 
 with test_tabs
-
-const notice = "Some of your saved play couldn’t be read."
 
 fn press_hint(tab: BrowserTab, times: Int) {
   for _ in 0..times { tab.click("Hint") }
@@ -87,17 +89,19 @@ test "whatever a season has earned, a warning names just what a hint would cost"
   set_time_limit(2m)
   control = each("Hint", "Show the answer")
   tab = open_tab("/")
-  for (earned, cost) in [
-    ("", some("a star")),
-    (`,"best":3`, some("a star")),
-    (`,"best":4,"unaided":4`, some("a gold star")),
-    (`,"best":3,"unaided":4`, some("a gold star")),
-    (`,"best":3,"unaided":3`, none),
-    (`,"best":4,"unaided":4,"hints":1`, none),
-    (`,"hints":1`, none),
-  ] {
-    tab.store(:unsent, diary_key, "\{\"entries\":\{\"1\":\{\"moves\":[9,10,10,10]{earned}}}}")
-    tab.visit("/?season=1")
+  lost: List<Int> = [9, 10, 10, 10]
+  costs: List<(Text, Text?)> = [
+    (entry("1", moves: lost), "a star"),
+    (entry("1", moves: lost, best: 3), "a star"),
+    (entry("1", moves: lost, best: 4, unaided: 4), "a gold star"),
+    (entry("1", moves: lost, best: 3, unaided: 4), "a gold star"),
+    (entry("1", moves: lost, best: 3, unaided: 3), none),
+    (entry("1", moves: lost, best: 4, unaided: 4, hints: 1), none),
+    (entry("1", moves: lost, hints: 1), none),
+  ]
+
+  for (earned, cost) in costs {
+    reopen_game(tab, "1", diary_of([earned]))
     tab.click(control)
     said = tab.screen().cut_text("ends this season’s chance of ").1
     expect said.map(rest => rest.cut('.').0) == cost
@@ -135,23 +139,22 @@ test "a hint in one tab costs the star in another" {
 test "a frozen tab's win earns no star after a hint that it missed, and its hint loses none" {
   tab = open_tab("/?season=1")
   harvest(tab, [9, 17])
-  tab.store(:unsent, diary_key, `{"entries":{"1":{"moves":[9,17],"hints":1}}}`, is_heard: false)
+  store_diary(tab, diary_of([entry("1", moves: [9, 17], hints: 1)]), is_heard: false)
   harvest(tab, [0])
   expect card(tab) == ["Gold rosette", "With 1 hint."]
 
   tab.visit("/?season=2")
   press_hint(tab, 1)
-  tab.store(:unsent, diary_key, `{"entries":{"2":{"best":4,"unaided":4}}}`, is_heard: false)
+  store_diary(tab, diary_of([entry("2", best: 4, unaided: 4)]), is_heard: false)
   press_hint(tab, 1)
   expect status(tab)[0] == "There’s still a way to gold." and stars(tab) == ["2 gold"]
 }
 
 test "an older diary has no stars and no counts, and salvage keeps those earned since" {
   set_time_limit(2m)
-  tab = open_tab("/")
-  tab.store(each(:unsent, :local), diary_key, `{"entries":{"1":{"moves":[9,17,0],"best":3}}}`)
-  tab.visit("/?season=1")
-  expect card(tab) == ["Gold rosette"] and not tab.is_visible(notice)
+  older = `{"entries":{"1":{"moves":[9,17,0],"best":3}}}`
+  tab = each(open_game(diary: older), open_game(earlier: older))
+  expect card(tab) == ["Gold rosette"] and not tab.is_visible(damage_notice)
   expect rosettes(tab) == ["1 gold"] and stars(tab).is_empty()
   tab.click("Start over")
   harvest(tab, [9, 17, 0])
@@ -159,9 +162,9 @@ test "an older diary has no stars and no counts, and salvage keeps those earned 
 
   tab.click("Next season")
   press_hint(tab, 2)
-  saved = tab.stored(:unsent, diary_key) else ""
-  tab.store(:unsent, diary_key, saved.replace(`{"entries":{`, `{"entries":{"3":{"moves":[-1]},`))
-  expect tab.is_visible(notice) and stars(tab) == ["1 gold"]
+  saved = saved_text(tab) else ""
+  store_diary(tab, saved.replace(`{"entries":{`, `{"entries":{"3":{"moves":[-1]},`))
+  expect tab.is_visible(damage_notice) and stars(tab) == ["1 gold"]
   harvest(tab, [5, 6, 3, 6])
   expect card(tab) == ["Gold rosette", "With 1 hint."] and stars(tab) == ["1 gold"]
 }
@@ -169,8 +172,7 @@ test "an older diary has no stars and no counts, and salvage keeps those earned 
 test "each daily and wild comb has its own count and its own star" {
   set_time_limit(2m)
   (hinted, unaided) = each(("2027-03-01", "2027-03-02"), ("gentle-1", "gentle-2"))
-  tab = open_tab("/?season={hinted}")
-  tab.set_reduced_motion(true)
+  tab = open_game(hinted, has_reduced_motion: true)
   press_hint(tab, 3)
   for (name, last) in [(unaided, "Gold star"), (hinted, "With 2 hints.")] {
     choice = Choice.named(name) else panic("that's a season")

@@ -1,30 +1,18 @@
 // A finger is on the screen for a moment, and the page can change under it.
-import test_tabs { BrowserTab, css, open_blank_tab, wait }
-import ./helpers { cell, diary_key, status }
+import test_tabs { BrowserTab, css, wait }
+import ./diaries { diary_of, entry }
+import ./helpers { cell, open_game, saved_text, status, store_diary }
 
 with test_tabs
-
-fn store_moves(tab: BrowserTab, moves: Str) {
-  tab.store(:unsent, diary_key, "\{\"entries\":\{\"1\":\{\"moves\":[{moves}]}}}")
-}
-
-fn open_on_touch_screen(moves: Str) -> BrowserTab {
-  tab = open_blank_tab()
-  tab.add_touch_screen()
-  tab.visit("/")
-  store_moves(tab, moves)
-  tab.reload()
-  tab
-}
 
 test "if the game changes while a finger is down, lifting it only looks" {
   set_time_limit(3m)
 
   // The finger comes down on the lost game's card, or on the patch that the look ahead shows.
-  moves = each("9,10,10,10", "9")
+  moves = each<List<Int>>([9, 10, 10, 10], [9])
   is_by_key = each(false, true)
-  tab = open_on_touch_screen(moves)
-  if moves == "9" {
+  tab = open_game(diary: diary_of([entry("1", moves: moves)]), has_touch_screen: true)
+  if moves == [9] {
     tab.tap(cell(15))
     expect tab.texts(css(".forecast h2")) == ["If you take 4 heather"]
     tab.finger_down(css(".board"), -52.0, 0.0)
@@ -32,7 +20,7 @@ test "if the game changes while a finger is down, lifting it only looks" {
     tab.finger_down(css(".ending"), 60.0, 20.0)
   }
 
-  if is_by_key { tab.press("r") } else { store_moves(tab, "") }
+  if is_by_key { tab.press("r") } else { store_diary(tab, diary_of([entry("1")])) }
   tab.finger_up()
   wait(3s)
   expect status(tab)[1] == "2 orders to fill in 4 months."
@@ -43,12 +31,10 @@ test "a slow second tap or click on Back to September leaves the game as the fir
   set_time_limit(3m)
   (width, height) = each((390, 800), (375, 667), (844, 390), (1280, 800))
   is_by_finger = width < 1280
-  tab = open_blank_tab()
-  if is_by_finger { tab.add_touch_screen() }
+  tab = open_game("12", has_touch_screen: is_by_finger)
   tab.resize(width, height)
-  tab.visit("/?season=12")
   for pause in [460ms, 1s] {
-    tab.store(:unsent, diary_key, `{"entries":{"12":{"moves":[20,24,26,10,3,30,0,0],"hints":1}}}`)
+    store_diary(tab, diary_of([entry("12", moves: [20, 24, 26, 10, 3, 30, 0, 0], hints: 1)]))
     wait(1s)
     if is_by_finger { tab.tap("Hint") } else { tab.click("Hint") }
     wait(1s)
@@ -56,8 +42,7 @@ test "a slow second tap or click on Back to September leaves the game as the fir
     for _ in 0..2 {
       press_at(tab, button.x + 20.0, button.y + button.height / 2.0, is_by_finger)
       wait(pause)
-      expect tab.stored(:unsent, diary_key) is some(text)
-        and text.contains(`"moves":[20,24,26,10,3,30]`)
+      expect saved_text(tab) is some(text) and text.contains(`"moves":[20,24,26,10,3,30]`)
     }
   }
 }

@@ -1,14 +1,8 @@
 // Play that the browser refuses to save.
-import test_tabs { BrowserTab, css, open_tab }
-import ./helpers { card, diary_key, harvest, rosettes, stars, unsaved_notice }
+import test_tabs { BrowserTab, css }
+import ./helpers { card, harvest, open_game, rosettes, saved_text, stars, unsaved_notice }
 
 with test_tabs
-
-fn open_season(season: Str) -> BrowserTab {
-  tab = open_tab("/?season={season}")
-  tab.set_reduced_motion(true)
-  tab
-}
 
 fn expect_only_the_notice(tab: BrowserTab) {
   expect tab.texts(css(".masthead [role=alert]")) == [unsaved_notice]
@@ -17,7 +11,7 @@ fn expect_only_the_notice(tab: BrowserTab) {
 
 test "the top of the page says that play isn't being saved, until it has been" {
   set_time_limit(2m)
-  tab = open_season("1")
+  tab = open_game("1", has_reduced_motion: true)
   tab.set_storage_full(true)
   harvest(tab, [9])
   expect_only_the_notice(tab)
@@ -35,7 +29,7 @@ test "the top of the page says that play isn't being saved, until it has been" {
 }
 
 test "the sound's switch needs no notice" {
-  tab = open_season("1")
+  tab = open_game("1", has_reduced_motion: true)
   tab.set_storage_full(true)
   tab.click("Sound")
   expect tab.attribute("Sound", "aria-checked") == "false"
@@ -43,20 +37,18 @@ test "the sound's switch needs no notice" {
 }
 
 test "a key that changes nothing leaves no unsaved play" {
-  tab = open_season("1")
+  tab = open_game("1", has_reduced_motion: true)
   tab.set_storage_full(true)
   for key in ["u", "r"] { tab.press(key) }
   expect not tab.is_visible(unsaved_notice)
 }
 
 // One of this tab's saves fails, and then storage comes back.
-fn open_after_failed_save() -> BrowserTab {
-  tab = open_season("1")
+fn fail_one_save(tab: BrowserTab) {
   harvest(tab, [9])
   tab.set_storage_full(true)
   harvest(tab, [17])
   tab.set_storage_full(false)
-  tab
 }
 
 fn win_two_seasons(tab: BrowserTab) {
@@ -69,8 +61,9 @@ fn win_two_seasons(tab: BrowserTab) {
 
 test "a tab goes on saving after a save of its own has failed and another tab's has worked" {
   set_time_limit(2m)
-  other = open_season("3")
-  tab = open_after_failed_save()
+  other = open_game("3", has_reduced_motion: true)
+  tab = open_game("1", has_reduced_motion: true)
+  fail_one_save(tab)
   harvest(other, [6])
   win_two_seasons(tab)
   tab.reload()
@@ -81,8 +74,9 @@ test "a tab goes on saving after a save of its own has failed and another tab's 
 
 test "a tab with unsaved play earns no star after another tab's hint" {
   set_time_limit(2m)
-  other = open_season("2")
-  tab = open_after_failed_save()
+  other = open_game("2", has_reduced_motion: true)
+  tab = open_game("1", has_reduced_motion: true)
+  fail_one_save(tab)
   for _ in 0..2 { other.press("h") }
   win_two_seasons(tab)
   expect card(tab) == ["Gold rosette", "With 1 hint."]
@@ -92,7 +86,8 @@ test "a tab with unsaved play earns no star after another tab's hint" {
 
 test "an unsaved star outlasts a hint that another tab takes later" {
   set_time_limit(2m)
-  (tab, other) = (open_season("1"), open_season("1"))
+  tab = open_game("1", has_reduced_motion: true)
+  other = open_game("1", has_reduced_motion: true)
   tab.set_storage_full(true)
   harvest(tab, [9, 17, 0])
   tab.set_storage_full(false)
@@ -105,7 +100,8 @@ test "an unsaved star outlasts a hint that another tab takes later" {
 
 test "a tab that only took hints follows the other tab's game, and saves the higher count" {
   set_time_limit(2m)
-  (tab, other) = (open_season("1"), open_season("1"))
+  tab = open_game("1", has_reduced_motion: true)
+  other = open_game("1", has_reduced_motion: true)
   tab.set_storage_full(true)
   for _ in 0..4 { tab.press("h") }
   tab.set_storage_full(false)
@@ -115,5 +111,5 @@ test "a tab that only took hints follows the other tab's game, and saves the hig
   expect tab.is_visible(unsaved_notice)
   harvest(tab, [17])
   expect not tab.is_visible(unsaved_notice)
-  expect tab.stored(:unsent, diary_key) == `{"entries":{"1":{"moves":[9,17],"hints":3}}}`
+  expect saved_text(tab) == `{"entries":{"1":{"moves":[9,17],"hints":3}}}`
 }

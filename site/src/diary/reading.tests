@@ -1,3 +1,5 @@
+import /site/src/diaries { diary_of }
+
 fn read_back(text: Str) -> Text? { Diary.read(text).map(diary => json.encode(diary)) }
 
 test "a repeated name costs no result" {
@@ -15,7 +17,7 @@ test "of a season's two entries, the better star and the higher count are kept" 
   ]
   entries.swap(0, each(0..3))
   entries.swap(1, each(1..3))
-  expect read_back("\{\"entries\":\{{entries.join(",")}}}")
+  expect read_back(diary_of(entries))
     == `{"entries":{"1":{"moves":[9],"best":3,"unaided":4,"hints":6}}}`
 }
 
@@ -29,15 +31,17 @@ test "among entries of any shape, just those that can be read are kept" (written
       :anything(sample) => sample.tree().json()
     }
 
-    members.push("\"{number}\":{text}")
+    members.push("{json.quote("{number}")}:{text}")
     if json.try_decode<Entry>(text) is some(entry) { expected.entries["{number}"] = entry }
   }
 
-  expect Diary.read("\{\"entries\":\{{members.join(",")}}}") == expected
+  expect Diary.read(diary_of(members)) == expected
 }
 
 const full_entry = `"moves":[9,17],"best":3,"unaided":4,"hints":2`
-const full_diary = "\{\"entries\":\{\"1\":\{{full_entry}},\"2\":\{\"moves\":[]}}}"
+
+const full_diary =
+  `{"entries":{"1":{"moves":[9,17],"best":3,"unaided":4,"hints":2},"2":{"moves":[]}}}`
 
 fn passes_as_sound(text: Str) -> Bool { is_sound(text, Map()) }
 
