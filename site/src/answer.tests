@@ -1,8 +1,8 @@
 import test_tabs { BrowserTab, css, open_tab, role, wait }
 import ./diaries { diary_of, entry }
 import ./helpers {
-  cell, drawn_honey, harvest, open_game, reopen_game, rosettes, saved_diary, saved_text, show,
-  stars, status, store_diary,
+  cell, drawn_honey, enter_scene, harvest, open_game, reopen_game, rosettes, saved_diary,
+  saved_text, stars, status, store_diary,
 }
 
 with test_tabs
@@ -153,7 +153,7 @@ const lost_unaided =
 
 test "Tab and Enter lead from the card to the answer" {
   tab = open_tab("/")
-  show(tab, :answer, `"2":{}`)
+  enter_scene(tab, :answer, [entry("2")])
   expect captions(tab).size == 3 and tab.is_focused("Close")
 }
 

@@ -1,7 +1,7 @@
 // These play the first season. Its paths, from the east and clockwise, start out as
 // cc c, hc h, cl c, lh l, lh l and hh l.
 import test_tabs { css, open_tab }
-import ./helpers { diary_key, drawn_honey, harvest, screen_sizes, status }
+import ./helpers { drawn_honey, harvest, saved_text, screen_sizes, status }
 
 with test_tabs
 
@@ -154,9 +154,9 @@ test "unlike Hint, Undo takes each repeat of a held key, and both halves of a do
   tab.key_down("u")
   tab.key_repeat("u")
   tab.key_up("u")
-  expect tab.stored(:unsent, diary_key) == `{"entries":{"1":{"moves":[9]}}}`
+  expect saved_text(tab) == `{"entries":{"1":{"moves":[9]}}}`
   harvest(tab, [10, 10, 10])
   expect tab.is_visible("The blossom is over")
   tab.double_click("Undo")
-  expect tab.stored(:unsent, diary_key) == `{"entries":{"1":{"moves":[9,10]}}}`
+  expect saved_text(tab) == `{"entries":{"1":{"moves":[9,10]}}}`
 }

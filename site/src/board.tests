@@ -1,7 +1,7 @@
-import test_tabs { BrowserTab, css, open_blank_tab, open_tab, wait }
+import test_tabs { BrowserTab, css, open_tab, wait }
 import ./geometry
 import ./shapes { Shape }
-import ./helpers { cell, drawn_honey, harvest, status }
+import ./helpers { cell, drawn_honey, harvest, open_game, status }
 
 with test_tabs
 
@@ -36,9 +36,7 @@ test "the forecast says when a harvest would win, or would end the season" {
 }
 
 test "a finger's first tap on a patch only looks, and its second harvests" {
-  tab = open_blank_tab()
-  tab.add_touch_screen()
-  tab.visit("/")
+  tab = open_game(has_touch_screen: true)
   tab.tap(cell(0))
   tab.tap(cell(9))
   expect forecast_words(tab)[0] == "If you take 4 lime" and tab.is_disabled("Undo")

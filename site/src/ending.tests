@@ -1,6 +1,9 @@
-import test_tabs { BrowserTab, css, open_blank_tab, open_tab, wait }
+import test_tabs { BrowserTab, css, open_tab, wait }
 import ./almanac { chapters }
-import ./helpers { cell, diary_key, drawn_honey, harvest, screen_sizes, show, status }
+import ./diaries { entry }
+import ./helpers {
+  cell, drawn_honey, enter_scene, harvest, open_game, saved_text, screen_sizes, status,
+}
 
 with test_tabs
 
@@ -39,11 +42,11 @@ test "See the comb puts the card away, until a reload or the game's next end" {
   moves = each<List<Int>>([9, 17, 0], [9, 10, 10, 10])
   tab = open_tab("/")
   harvest(tab, moves)
-  (card, honey, saved) = (ending(tab), drawn_honey(tab), tab.stored(:unsent, diary_key))
+  (card, honey, saved) = (ending(tab), drawn_honey(tab), saved_text(tab))
   tab.click("See the comb")
   harvest(tab, [0])
   expect ending(tab).is_empty() and drawn_honey(tab) == honey
-  expect tab.stored(:unsent, diary_key) == saved
+  expect saved_text(tab) == saved
   tab.reload()
   expect ending(tab) == card
 
@@ -55,7 +58,7 @@ test "See the comb puts the card away, until a reload or the game's next end" {
 
 test "a card stays away through a hint and another tab's play, but not into another season" {
   tab = open_tab("/")
-  show(tab, :lost, `"2":{"moves":[0,0,0,0,0]}`)
+  enter_scene(tab, :lost, [entry("2", moves: [0, 0, 0, 0, 0])])
   tab.press("escape")
   for _ in 0..2 { tab.press("h") }
   harvest(open_tab("/?season=3"), [0])
@@ -86,8 +89,7 @@ test "an Escape that comes before the card, or closes something else, leaves the
 
 test "the whole year can be played through on the page" {
   set_time_limit(3m)
-  tab = open_tab("/")
-  tab.set_reduced_motion(true)
+  tab = open_game(has_reduced_motion: true)
   for index, chapter in chapters {
     if index > 0 { tab.click("Next season") }
     expect tab.texts(css(".heading h2")) == [chapter.title]
@@ -102,9 +104,7 @@ test "the whole year can be played through on the page" {
 
 test "on each size of touch screen, nothing lies over a season's last card" {
   set_time_limit(3m)
-  tab = open_blank_tab()
-  tab.add_touch_screen()
-  tab.visit("/")
+  tab = open_game(has_touch_screen: true)
   harvest(tab, each<List<Int>>([9, 17, 7, 0], [9, 17, 0], [9, 10, 10, 10]))
   for (width, height) in screen_sizes {
     tab.resize(width, height)

@@ -1,6 +1,7 @@
 import json
-import test_tabs { BrowserTab, css, open_blank_tab, open_tab, wait }
-import ./helpers { Scene, at_each_control, cell, diary_key, show, status }
+import test_tabs { BrowserTab, css, open_tab, wait }
+import ./diaries { entry }
+import ./helpers { Scene, at_each_control, cell, enter_scene, open_game, saved_text, status }
 
 with test_tabs
 
@@ -35,10 +36,10 @@ test "a key that puts the card away leaves the focus on a cell, which harvests n
   expect tab.is_focused(css(".ending"))
   tab.press("escape")
   expect tab.count(css(".ending")) == 0 and tab.is_focused(cell(10))
-  (screen, saved) = (tab.screen(), tab.stored(:unsent, diary_key))
+  (screen, saved) = (tab.screen(), saved_text(tab))
   for _ in 0..2 { tab.press("enter") }
   wait(3s)
-  expect tab.screen() == screen and tab.stored(:unsent, diary_key) == saved
+  expect tab.screen() == screen and saved_text(tab) == saved
 
   tab.press("u")
   tab.press("enter")
@@ -51,9 +52,7 @@ test "a key that puts the card away leaves the focus on a cell, which harvests n
 }
 
 test "after a finger's Try again, no patch is outlined, and the first tap only looks" {
-  tab = open_blank_tab()
-  tab.add_touch_screen()
-  tab.visit("/")
+  tab = open_game(has_touch_screen: true)
 
   // An earlier key press mustn't make the page take the finger for a keyboard.
   tab.press_in("Hint", "enter")
@@ -73,8 +72,8 @@ test "after a finger's Try again, no patch is outlined, and the first tap only l
 }
 
 // Season 2 is lost, so Next season leads from one card to another. Otherwise it leads to a comb.
-const next_is_lost = `"2":{"moves":[0,0,0,0,0]}`
-const next_is_begun = `"2":{"moves":[5]}`
+const next_is_lost = [entry("2", moves: [0, 0, 0, 0, 0])]
+const next_is_begun = [entry("2", moves: [5])]
 
 // Holds a key down for a while, on the control that has the focus.
 fn expect_place_kept(tab: BrowserTab, key: Str) {
@@ -85,7 +84,7 @@ fn expect_place_kept(tab: BrowserTab, key: Str) {
   // The Hint button's label can change, and a toast gives the focus back to it, as the stop before.
   hint = css(".buttons > :last-child")
   may_be_on_hint = tab.is_focused(hint) or control == "Dismiss"
-  saved = tab.stored(:unsent, diary_key) else ""
+  saved = saved_text(tab) else ""
   tab.key_down(key)
   wait(1s)
   tab.key_repeat(key)
@@ -93,9 +92,7 @@ fn expect_place_kept(tab: BrowserTab, key: Str) {
   wait(3s)
 
   // Only a press on a cell may harvest.
-  if not is_cell {
-    expect moves_in(tab.stored(:unsent, diary_key) else "") <= moves_in(saved)
-  }
+  if not is_cell { expect moves_in(saved_text(tab) else "") <= moves_in(saved) }
 
   expect tab.count(css(":focus:not(:disabled)")) == 1
   if is_in_answer {
@@ -139,7 +136,7 @@ test "after any key on any control, the focus is still there, or is on the comb 
 
 test "if Next season leads to one that has ended, its card gets the focus" {
   tab = open_tab("/")
-  show(tab, :won_blue, next_is_lost)
+  enter_scene(tab, :won_blue, next_is_lost)
   tab.press_in("Next season", "enter")
   expect tab.is_visible("The blossom is over") and tab.is_focused(css(".ending"))
 }
@@ -175,7 +172,7 @@ test "a mouse's click never sends the focus to the comb" {
     (:bad_link, "Dismiss"),
   )
   tab = open_tab("/")
-  show(tab, scene, next_is_begun)
+  enter_scene(tab, scene, next_is_begun)
   for _ in 0..2 { tab.press("tab") }
   tab.click(control)
   expect not is_on_comb(tab)

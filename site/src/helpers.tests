@@ -1,5 +1,6 @@
 // Steps and questions that the page's tests share.
 import test_tabs { BrowserTab, TabStorageArea, css, open_blank_tab, wait }
+import ./diaries { diary_of, entry }
 import ./diary { Diary }
 
 pub const diary_key = "a-year-of-honey.diary"
@@ -111,35 +112,34 @@ fn listed(tab: BrowserTab, award: Str) -> List<Text> {
 
 // Between them, these show every control on the page. Each has the season that's open, its moves,
 // and any keys that are pressed next.
-pub table Scene | season: Str  | moves: Str   | keys: Str {
-  begun         | "1"          | "9"          | ""
-  dead_end      | "1"          | "9,10,10"    | "h h"
-  lost          | "1"          | "9,10,10,10" | ""
-  won_blue      | "1"          | "9,17,7,0"   | ""
-  won_wild      | "gentle-1"   | "1,3,0,0"    | ""
-  won_daily     | "2027-03-01" | "6,4,0,0,1"  | ""
-  bad_link      | "13"         | ""           | ""
-  seasons       | "1"          | "9"          | "s"
-  help          | "1"          | "9"          | "?"
-  answer        | "1"          | "9,10,10,10" | "tab tab enter enter"
+pub table Scene | season: Str  | moves: List<Int> | keys: Str {
+  begun         | "1"          | [9]              | ""
+  dead_end      | "1"          | [9, 10, 10]      | "h h"
+  lost          | "1"          | [9, 10, 10, 10]  | ""
+  won_blue      | "1"          | [9, 17, 7, 0]    | ""
+  won_wild      | "gentle-1"   | [1, 3, 0, 0]     | ""
+  won_daily     | "2027-03-01" | [6, 4, 0, 0, 1]  | ""
+  bad_link      | "13"         | []               | ""
+  seasons       | "1"          | [9]              | "s"
+  help          | "1"          | [9]              | "?"
+  answer        | "1"          | [9, 10, 10, 10]  | "tab tab enter enter"
 }
 
 // The scene's season has been won before, in 3 harvests. `others` are more of the diary's entries.
-pub fn show(tab: BrowserTab, scene: Scene, others: Str) {
-  entry = "\"{scene.season}\":\{\"moves\":[{scene.moves}],\"best\":3}"
-  tab.store(:unsent, diary_key, "\{\"entries\":\{{entry},{others}}}")
-  tab.visit("/?season={scene.season}")
+pub fn enter_scene(tab: BrowserTab, scene: Scene, others: [Text]) {
+  played = entry(scene.season, moves: scene.moves, best: 3)
+  reopen_game(tab, scene.season, diary_of([played] + others))
   for key in scene.keys.words() { tab.press(key) }
 }
 
 // Calls `act` once for each control that Tab stops at, with the scene shown afresh and the focus on
 // that control. So a control that's added later is tried too.
-pub fn at_each_control(tab: BrowserTab, scene: Scene, others: Str, act: fn()) {
-  show(tab, scene, others)
+pub fn at_each_control(tab: BrowserTab, scene: Scene, others: [Text], act: fn()) {
+  enter_scene(tab, scene, others)
   is_dialog = tab.count(css("dialog")) > 0
   (scope, first) = if is_dialog { ("dialog", "Close") } else { (".page", "Sound") }
   for stop in 0..tab.count(css("{scope} :is(a, button:enabled, [tabindex='0'])")) {
-    show(tab, scene, others)
+    enter_scene(tab, scene, others)
     tab.focus(first)
     for _ in 0..stop { tab.press("tab") }
     expect tab.count(css(":focus")) == 1

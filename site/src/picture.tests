@@ -4,7 +4,8 @@
 import math { tau }
 import test_tabs { BrowserTab, css, open_tab }
 import ./almanac { chapters }
-import ./helpers { cell, diary_key, drawn_honey, harvest }
+import ./diaries { diary_of, entry }
+import ./helpers { cell, drawn_honey, harvest, open_game }
 import ./shapes { Shape }
 
 with test_tabs
@@ -180,9 +181,9 @@ test "on each shape, the tracks and arrows end on the rim for as long as the bee
   months = chapters[index].season.puzzle.calendar.size
 
   // Season 2 is won in its last month, and the others are lost.
-  moves = if index == 1 { "5,6,14,3,6" } else { List.filled(months, "0").join(",") }
-  tab = open_tab("/?season={index + 1}")
-  tab.store(:unsent, diary_key, "\{\"entries\":\{\"{index + 1}\":\{\"moves\":[{moves}]}}}")
+  moves: List<Int> = if index == 1 { [5, 6, 14, 3, 6] } else { List.filled(months, 0) }
+  season = "{index + 1}"
+  tab = open_game(season, diary: diary_of([entry(season, moves: moves)]))
   tab.click("See the comb")
   expect tab.count(css(".board .gate")) == 0
   expect outer_ends(tab).all(distance => spacing / 2.0 < distance < rim_edge)
@@ -220,8 +221,7 @@ test "for each patch of each shape, the bright arrows lead to the comb that the 
 test "on each shape, harvests follow the arrows and the calendar, and a reload and Undo retrace them" {
   set_time_limit(4m)
   index = one_of_each_shape[each(0..one_of_each_shape.size)]
-  tab = open_tab("/?season={index + 1}")
-  tab.set_reduced_motion(true)
+  tab = open_game("{index + 1}", has_reduced_motion: true)
   drawing = read_drawing(tab)
   var history: List<Text> = [drawn_honey(tab)]
   for month, move in chapters[index].season.solution {

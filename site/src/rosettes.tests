@@ -1,12 +1,17 @@
 // A result that has been earned is never lost, whatever is done on the page.
 import test_tabs { BrowserTab, css, open_tab, wait }
 import ./commands
-import ./helpers { Scene, at_each_control, harvest, rosettes, saved_diary, show }
+import ./diaries { entry }
+import ./helpers { Scene, at_each_control, enter_scene, harvest, rosettes, saved_diary }
 
 with test_tabs
 
-const earned = `"2":{"moves":[5],"best":4,"unaided":5,"hints":2},"12":{"best":8,"unaided":8},`
-  + `"2027-02-01":{"best":5,"hints":7},"tricky-7":{"best":6}`
+const earned = [
+  entry("2", moves: [5], best: 4, unaided: 5, hints: 2),
+  entry("12", best: 8, unaided: 8),
+  entry("2027-02-01", best: 5, hints: 7),
+  entry("tricky-7", best: 6),
+]
 
 fn expect_results_kept(tab: BrowserTab, scene: Scene) {
   wait(3s)
@@ -41,7 +46,7 @@ test "no control, key or step through the history loses a result" {
   })
 
   for command in commands.all {
-    show(tab, scene, earned)
+    enter_scene(tab, scene, earned)
     tab.press(command.keys)
     tab.press("escape")
     expect_results_kept(tab, scene)

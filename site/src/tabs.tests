@@ -1,8 +1,8 @@
 // Plays at random while storage fills and empties, and compares the page with a plain model.
 import random
-import test_tabs { BrowserTab, css, open_tab }
+import test_tabs { BrowserTab, css }
 import ./almanac { chapters }
-import ./helpers { card, harvest, saved_diary, status, unsaved_notice, warning }
+import ./helpers { card, harvest, open_game, saved_diary, status, unsaved_notice, warning }
 
 with test_tabs
 
@@ -129,8 +129,8 @@ fn World.act(edit self, who: Int, edit rng: random.Rng) {
 
 // Storage fills and is freed again, while the tabs take turns.
 fn play_at_random(tabs: Int, seed: Int) {
-  var world = World { players: List.filled_by(tabs, _ => Player { tab: open_tab("/?season=1") }) }
-  for player in world.players { player.tab.set_reduced_motion(true) }
+  players = List.filled_by(tabs, _ => Player { tab: open_game("1", has_reduced_motion: true) })
+  var world = World { players }
   var rng = random.new(seed), who = 0
   for round in 0..6 {
     world.is_full = round % 2 == 0
