@@ -1,7 +1,7 @@
 // These play the first season. Its paths, from the east and clockwise, start out as
 // cc c, hc h, cl c, lh l, lh l and hh l.
 import test_tabs { css, open_tab }
-import ./helpers { drawn_honey, harvest, saved_text, screen_sizes, status }
+import ./helpers { drawn_honey, harvest, saved_text, status }
 
 with test_tabs
 
@@ -106,17 +106,6 @@ test "the example in the rules merges three patches of clover into one" {
   expect tab.count(css(".help li:first-child .patch.clover")) == 3
   expect tab.count(css(".help li:last-child .patch.clover")) == 1
   expect tab.texts(css(".help .fits .size")) == ["5"]
-}
-
-test "the largest season fits each size of screen, with nothing over the comb" {
-  tab = open_tab("/?season=12")
-  for (width, height) in screen_sizes {
-    tab.resize(width, height)
-    expect not tab.overflows_horizontally(css("html"))
-    comb = tab.bounding_box(css(".board .rim"))
-    expect comb.width > 240.0
-    expect not tab.bounding_boxes(css(".panel, .controls")).any(box => box.overlaps(comb))
-  }
 }
 
 test "sound stays off once it's been switched off" {

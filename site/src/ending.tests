@@ -1,9 +1,7 @@
 import test_tabs { BrowserTab, css, open_tab, wait }
 import ./almanac { chapters }
 import ./diaries { entry }
-import ./helpers {
-  cell, drawn_honey, enter_scene, harvest, open_game, saved_text, screen_sizes, status,
-}
+import ./helpers { cell, drawn_honey, enter_scene, harvest, open_game, saved_text, status }
 
 with test_tabs
 
@@ -100,23 +98,6 @@ test "the whole year can be played through on the page" {
   expect ending(tab)[0] == "A whole year of honey!"
   tab.click("More combs")
   expect tab.count(css(".picker .prize.gold")) == 12
-}
-
-test "on each size of touch screen, nothing lies over a season's last card" {
-  set_time_limit(3m)
-  tab = open_game(has_touch_screen: true)
-  harvest(tab, each<List<Int>>([9, 17, 7, 0], [9, 17, 0], [9, 10, 10, 10]))
-  for (width, height) in screen_sizes {
-    tab.resize(width, height)
-    card = tab.bounding_box(css(".ending"))
-    expect card.x >= 0.0 and card.x + card.width <= F64(width)
-    for across in [0.2, 0.5, 0.8] {
-      for down in [4.0, card.height / 2.0, card.height - 4.0] {
-        // This step fails if anything else is at that point.
-        tab.point_at(css(".ending"), card.width * across, down)
-      }
-    }
-  }
 }
 
 test "a wild comb's card leads to another of its grade, and Back returns to the card" {

@@ -46,8 +46,6 @@ pub fn store_diary(
 pub fn saved_text(tab: BrowserTab) -> Text? { tab.stored(:unsent, diary_key) }
 pub fn saved_diary(tab: BrowserTab) -> Diary { Diary.read(saved_text(tab) else "") else Diary() }
 
-pub const screen_sizes = [(320, 640), (390, 800), (768, 1024), (844, 390), (1280, 720)]
-
 pub fn cell(number: Int) -> Text { css("#cell-{number}") }
 
 // Clicks each of these cells, and lets the bees finish each time.

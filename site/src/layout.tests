@@ -1,16 +1,12 @@
-import test_tabs { BoundingBox, BrowserTab, css, open_blank_tab, wait }
-import ./helpers { cell, diary_key, screen_sizes, status, unsaved_notice, warning }
+// Where things are on the screen, at many sizes.
+import test_tabs { BoundingBox, BrowserTab, css, open_tab, wait }
+import ./diaries { diary_of, entry }
+import ./helpers { cell, harvest, open_game, status, store_diary, unsaved_notice, warning }
 
 with test_tabs
 
+const screen_sizes = [(320, 640), (390, 800), (768, 1024), (844, 390), (1280, 720)]
 const phone_sizes = [(375, 667), (390, 800), (844, 390)]
-
-fn open_on_phone(has_touch_screen: Bool) -> BrowserTab {
-  tab = open_blank_tab()
-  if has_touch_screen { tab.add_touch_screen() }
-  tab.visit("/?season=12")
-  tab
-}
 
 // How many of these are wholly on the screen. Words that are only for a screen reader don't count.
 fn count_in_view(tab: BrowserTab, selector: Str, width: Int, height: Int) -> Int {
@@ -23,8 +19,19 @@ fn count_in_view(tab: BrowserTab, selector: Str, width: Int, height: Int) -> Int
   )
 }
 
+test "the largest season fits each size of screen, with nothing over the comb" {
+  tab = open_tab("/?season=12")
+  for (width, height) in screen_sizes {
+    tab.resize(width, height)
+    expect not tab.overflows_horizontally(css("html"))
+    comb = tab.bounding_box(css(".board .rim"))
+    expect comb.width > 240.0
+    expect not tab.bounding_boxes(css(".panel, .controls")).any(box => box.overlaps(comb))
+  }
+}
+
 test "a phone shows all that season 12 is played with" {
-  tab = open_on_phone(true)
+  tab = open_game("12", has_touch_screen: true)
   for (width, height) in phone_sizes {
     tab.resize(width, height)
     parts = [
@@ -59,8 +66,7 @@ fn expect_all_in_view(tab: BrowserTab) {
 
 test "in every season, a phone shows everything at once, also after a harvest and with a hint" {
   set_time_limit(24m)
-  tab = open_on_phone(each(true, false))
-  tab.set_reduced_motion(true)
+  tab = open_game("12", has_touch_screen: each(true, false), has_reduced_motion: true)
   chosen = List.filled_by(12, index => "{index + 1}")
   for season in chosen + ["2027-09-30", "gentle-1", "fiendish-4294967295"] {
     tab.visit("/?season={season}")
@@ -75,15 +81,13 @@ test "in every season, a phone shows everything at once, also after a harvest an
 
 test "the longest messages, and the notice of a damaged diary, fit on a phone too" {
   set_time_limit(2m)
-  tab = open_on_phone(true)
-  (season, moves, button) = each(
-    ("1", "7,7,7", "Back to June"),
-    ("12", "20,24,26,10,3,30,0", "Back to September"),
-    ("12", "20,24,26,10,3,30,0,0", "Back to September"),
+  (season, moves, button) = each<(Text, List<Int>, Text)>(
+    ("1", [7, 7, 7], "Back to June"),
+    ("12", [20, 24, 26, 10, 3, 30, 0], "Back to September"),
+    ("12", [20, 24, 26, 10, 3, 30, 0, 0], "Back to September"),
   )
-  diary = "\{\"entries\":\{\"{season}\":\{\"moves\":[{moves}]},\"2\":null}}"
-  tab.store(:unsent, diary_key, diary)
-  tab.visit("/?season={season}")
+  damaged = diary_of([entry(season, moves: moves), `"2":null`])
+  tab = open_game(season, diary: damaged, has_touch_screen: true)
   expect tab.count(css(".notice")) == 1
   expect_all_in_view(tab)
   for _ in 0..2 { tab.press("h") }
@@ -95,9 +99,8 @@ const played_with = ".board, .heading, .panel, .controls p, .buttons button, .ma
 
 test "at any size, the notice of unsaved play is at the top, and covers and moves nothing" {
   set_time_limit(3m)
-  tab = open_on_phone(false)
+  tab = open_tab("/?season=1")
   tab.set_dark_mode(each(false, true))
-  tab.visit("/?season=1")
   sizes = phone_sizes[..] + screen_sizes + [(737, 600), (768, 730), (900, 600), (1280, 800)]
   var places = List<List<BoundingBox>>()
   for is_full in [true, false] {
@@ -124,13 +127,12 @@ test "at any size, the notice of unsaved play is at the top, and covers and move
 
 test "season 12 fits on a phone during the warning and each step of a hint" {
   set_time_limit(3m)
-  tab = open_on_phone(true)
-  (moves, first_step) = each(
-    ("", "There’s still a way to gold."),
-    ("20,24,26,10,3,30", "There’s still a way to gold."),
-    ("20,24,26,10,3,30,3", "Gold was lost by the harvest in September."),
+  (moves, first_step) = each<(List<Int>, Text)>(
+    ([], "There’s still a way to gold."),
+    ([20, 24, 26, 10, 3, 30], "There’s still a way to gold."),
+    ([20, 24, 26, 10, 3, 30, 3], "Gold was lost by the harvest in September."),
   )
-  tab.store(:unsent, diary_key, "\{\"entries\":\{\"12\":\{\"moves\":[{moves}]}}}")
+  tab = open_game("12", diary: diary_of([entry("12", moves: moves)]), has_touch_screen: true)
   for start in [warning[0], first_step, "Fill ", "Try the "] {
     tab.tap("Hint")
     wait(1s)
@@ -141,8 +143,8 @@ test "season 12 fits on a phone during the warning and each step of a hint" {
 
 test "the longer warning under a blue star fits on a phone" {
   set_time_limit(2m)
-  tab = open_on_phone(true)
-  tab.store(:unsent, diary_key, `{"entries":{"12":{"best":8,"unaided":8}}}`)
+  blue_star = diary_of([entry("12", best: 8, unaided: 8)])
+  tab = open_game("12", diary: blue_star, has_touch_screen: true)
   tab.tap("Hint")
   expect status(tab)[0].ends_with("a gold star.")
   expect_all_in_view(tab)
@@ -159,13 +161,32 @@ fn expect_card_fits(tab: BrowserTab) {
   }
 }
 
+test "on each size of touch screen, nothing lies over a season's last card" {
+  set_time_limit(3m)
+  tab = open_game(has_touch_screen: true)
+  harvest(tab, each<List<Int>>([9, 17, 7, 0], [9, 17, 0], [9, 10, 10, 10]))
+  for (width, height) in screen_sizes {
+    tab.resize(width, height)
+    card = tab.bounding_box(css(".ending"))
+    expect card.x >= 0.0 and card.x + card.width <= F64(width)
+    for across in [0.2, 0.5, 0.8] {
+      for down in [4.0, card.height / 2.0, card.height - 4.0] {
+        // This step fails if anything else is at that point.
+        tab.point_at(css(".ending"), card.width * across, down)
+      }
+    }
+  }
+}
+
 test "a card with a star and a count of hints fits on a phone, and covers only the comb" {
   set_time_limit(2m)
-  tab = open_on_phone(true)
-  (season, moves) = each(("12", "20,24,26,10,3,30,2"), ("1", "9,17,7,0"), ("12", "0,0,0,0,0,0,0,0"))
-  entry = "\{\"moves\":[{moves}],\"best\":7,\"unaided\":8,\"hints\":100}"
-  tab.store(:unsent, diary_key, "\{\"entries\":\{\"{season}\":{entry}}}")
-  tab.visit("/?season={season}")
+  (season, moves) = each<(Text, List<Int>)>(
+    ("12", [20, 24, 26, 10, 3, 30, 2]),
+    ("1", [9, 17, 7, 0]),
+    ("12", [0, 0, 0, 0, 0, 0, 0, 0]),
+  )
+  played = entry(season, moves: moves, best: 7, unaided: 8, hints: 100)
+  tab = open_game(season, diary: diary_of([played]), has_touch_screen: true)
   wait(1s)
   expect_all_in_view(tab)
   expect_card_fits(tab)
@@ -176,17 +197,16 @@ test "a card with a star and a count of hints fits on a phone, and covers only t
 
 test "the tallest cards that offer the answer fit on a phone, also with its warning" {
   set_time_limit(3m)
-  tab = open_on_phone(true)
-  (season, moves, title) = each(
-    ("12", "20,24,26,10,3,30,3,2", "A whole year of honey!"),
-    ("12", "0,0,0,0,0,0,0,0", "The blossom is over"),
-    ("gentle-0", "0,10,12,5,3", "Blue rosette!"),
+  (season, moves, title) = each<(Text, List<Int>, Text)>(
+    ("12", [20, 24, 26, 10, 3, 30, 3, 2], "A whole year of honey!"),
+    ("12", [0, 0, 0, 0, 0, 0, 0, 0], "The blossom is over"),
+    ("gentle-0", [0, 10, 12, 5, 3], "Blue rosette!"),
   )
-  tab.visit("/?season={season}")
-  others = List.filled_by(11, index => "\"{index + 1}\":\{\"best\":7}").join(",")
+  tab = open_game(season, has_touch_screen: true)
+  others = List.filled_by(11, index => entry("{index + 1}", best: 7))
   for hints in [100, 0] {
-    entry = "\{\"moves\":[{moves}],\"best\":8,\"unaided\":8,\"hints\":{hints}}"
-    tab.store(:unsent, diary_key, "\{\"entries\":\{{others},\"{season}\":{entry}}}")
+    played = entry(season, moves: moves, best: 8, unaided: 8, hints: hints)
+    store_diary(tab, diary_of(others + [played]))
     wait(1s)
     if hints == 0 { tab.tap("Show the answer") }
     expect tab.is_visible(title) and tab.is_visible(css(".ending [role=alert]")) == (hints == 0)
@@ -194,11 +214,12 @@ test "the tallest cards that offer the answer fit on a phone, also with its warn
   }
 }
 
+const season_12_lost = diary_of([entry("12", moves: [0, 0, 0, 0, 0, 0, 0, 0], hints: 9)])
+
 test "on a phone, each of season 12's seven answering combs can be scrolled to, and never sideways" {
   set_time_limit(4m)
   (width, height) = phone_sizes[each(0..phone_sizes.size)]
-  tab = open_on_phone(true)
-  tab.store(:unsent, diary_key, `{"entries":{"12":{"moves":[0,0,0,0,0,0,0,0],"hints":9}}}`)
+  tab = open_game("12", diary: season_12_lost, has_touch_screen: true)
   wait(1s)
   expect_card_fits(tab)
   tab.resize(width, height)
@@ -227,8 +248,7 @@ test "on a phone, each of season 12's seven answering combs can be scrolled to, 
 }
 
 test "a look ahead that names three orders fits on a phone" {
-  tab = open_on_phone(true)
-  tab.store(:unsent, diary_key, `{"entries":{"12":{"moves":[0,1]}}}`)
+  tab = open_game("12", diary: diary_of([entry("12", moves: [0, 1])]), has_touch_screen: true)
   tab.tap(cell(20))
   expect tab.texts(css(".prospect"))
     == ["Fills no order. Ready next: 16 clover, 15 lime, 13 heather."]
@@ -236,7 +256,7 @@ test "a look ahead that names three orders fits on a phone" {
 }
 
 test "the month for gold shows at every size" {
-  tab = open_on_phone(false)
+  tab = open_tab("/?season=12")
   for (width, height) in screen_sizes {
     tab.resize(width, height)
     expect count_in_view(tab, ".par", width, height) == 1
@@ -245,9 +265,8 @@ test "the month for gold shows at every size" {
 
 test "in the list, a star is beside its rosette, as wide as that, and lies over nothing" {
   set_time_limit(2m)
-  tab = open_on_phone(false)
-  diary = `{"entries":{"1":{"best":3,"unaided":3},"2":{"best":5,"unaided":5}}}`
-  tab.store(:unsent, diary_key, diary)
+  diary = diary_of([entry("1", best: 3, unaided: 3), entry("2", best: 5, unaided: 5)])
+  tab = open_game("12", diary: diary)
   tab.click("Seasons")
   wait(1s)
   for (width, height) in [(1280, 800), (375, 667), (320, 640), (844, 390)] {
@@ -276,15 +295,13 @@ fn button_places(tab: BrowserTab, sizes: [(Int, Int)]) -> List<List<BoundingBox>
 // Only the status above them may push the buttons down, and then they stay in one row.
 test "whatever the buttons say, none ever comes under the place where another was" {
   set_time_limit(4m)
-  (season, moves, month) = each(
-    ("12", "20,24,26,10,3,30,0,0", "September"),
-    ("12", "0,0,0,0,0,0,0", "March"),
-    ("1", "9,10,10", "June"),
+  (season, moves, month) = each<(Text, List<Int>, Text)>(
+    ("12", [20, 24, 26, 10, 3, 30, 0, 0], "September"),
+    ("12", [0, 0, 0, 0, 0, 0, 0], "March"),
+    ("1", [9, 10, 10], "June"),
   )
   sizes = phone_sizes[..] + screen_sizes + [(640, 360), (737, 600), (900, 600)]
-  tab = open_on_phone(false)
-  tab.store(:unsent, diary_key, "\{\"entries\":\{\"{season}\":\{\"moves\":[{moves}]}}}")
-  tab.visit("/?season={season}")
+  tab = open_game(season, diary: diary_of([entry(season, moves: moves)]))
   first = button_places(tab, sizes)
   for label in ["Hint", "Back to {month}", "Hint", "Hint"] {
     tab.press_in(css(".buttons > :last-child"), "enter")
@@ -312,9 +329,9 @@ fn expect_room_for_comb(tab: BrowserTab, width: Int, height: Int) {
 
 test "in half of a laptop's screen, the comb is as large as on a phone" {
   set_time_limit(2m)
-  tab = open_on_phone(false)
-  for diary in [none, some(`{"entries":{"12":{"moves":[0,0,0,0,0,0,0,0],"hints":9}}}`)] {
-    tab.store(:unsent, diary_key, diary)
+  tab = open_tab("/?season=12")
+  for diary in [none, some(season_12_lost)] {
+    store_diary(tab, diary)
     wait(1s)
     expect tab.is_visible("The blossom is over") == (diary is not none)
     for (width, height) in [(737, 600), (740, 700), (768, 730), (800, 600), (800, 770)] {
@@ -327,13 +344,15 @@ test "any window from 375x600 up has room for the comb and its card" {
   set_time_limit(6m)
 
   // The largest comb with the tallest card, a losing card, and a comb that has just one path.
-  (season, moves) = each(("12", "20,24,26,10,3,30,3,2"), ("10", "0,0,0,0,0,0,0,0"), ("5", ""))
-  tab = open_on_phone(false)
+  (season, moves) = each<(Text, List<Int>)>(
+    ("12", [20, 24, 26, 10, 3, 30, 3, 2]),
+    ("10", [0, 0, 0, 0, 0, 0, 0, 0]),
+    ("5", []),
+  )
   others = List.filled_by(12, index => "{index + 1}").filter(name => name != season)
-  won = others.map(name => "\"{name}\":\{\"best\":7}").join(",")
-  entry = "\{\"moves\":[{moves}],\"best\":8,\"unaided\":8,\"hints\":100}"
-  tab.store(:unsent, diary_key, "\{\"entries\":\{{won},\"{season}\":{entry}}}")
-  tab.visit("/?season={season}")
+  won = others.map(name => entry(name, best: 7))
+  played = entry(season, moves: moves, best: 8, unaided: 8, hints: 100)
+  tab = open_game(season, diary: diary_of(won + [played]))
   wait(1s)
   expect tab.count(css(".ending")) == if moves.is_empty() { 0 } else { 1 }
 
@@ -348,7 +367,7 @@ fn is_left_of(box: BoundingBox, other: BoundingBox) -> Bool { box.x + box.width 
 
 test "on each side of a change of layout, the comb and the panels are in their places" {
   set_time_limit(2m)
-  tab = open_on_phone(false)
+  tab = open_tab("/?season=12")
   for (width, height, layout) in [
     (736, 700, "one column"),
     (1024, 1200, "one column"),
