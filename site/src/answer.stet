@@ -31,7 +31,7 @@ fn ask() {
   // A frozen tab may still have a card for a game that has gone.
   saves.catch_up()
   if not @is_offered or @reply.warn_first() { return }
-  if play.hint_count == 0 { saves.count_hint() }
+  if play.hint_count == 0 { play.count_hint() }
   @reply.give(turns_of(play.season))
 }
 

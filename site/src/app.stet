@@ -86,7 +86,7 @@ view Page() {
 view Masthead() {
   <header class="masthead">
     <h1><art.Token honey={:clover}/>"A Year of Honey"</h1>
-    <saves.Notice/>
+    <saves.Notice name={play.choice.name()} puzzle={play.season.puzzle}/>
     <sound.Switch/>
     <button class="ghost" aria-label="How to play" on.click={run(:help)}>
       <Icon name={icons.circle_help}/><span class="roomy-only">"How to play"</span>

@@ -193,3 +193,16 @@ test "a value that the page would never write is damage, but it's still read" {
   expect not tab.is_visible(damage_notice) and tab.stored(:unsent, unread_key) == text
   expect saved_text(tab) == `{"entries":{"1":{"moves":[9],"best":3}}}`
 }
+
+test "refused moves are told of while their season is open, whether they or the season came first" {
+  text = diary_of([entry("5", moves: [400])])
+  is_stored_first = each(true, false)
+  tab = open_game("1", diary: if is_stored_first { text } else { none })
+  expect not tab.is_visible(damage_notice)
+  tab.click("Seasons")
+  tab.click("5. Snail Lane")
+  if not is_stored_first { store_diary(tab, text) }
+  expect tab.is_visible(damage_notice)
+  tab.back()
+  expect not tab.is_visible(damage_notice)
+}

@@ -35,7 +35,7 @@ pub fn ask() {
 }
 
 fn take_step(take hint: Hint, step: Step) {
-  saves.count_hint()
+  play.count_hint()
   @reply.give((hint, step))
 }
 

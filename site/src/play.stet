@@ -66,13 +66,15 @@ pub fn harvest(cell: Cell) {
   order = next.order_filled_in(@game.harvests.size)
   motion.show(Flow(@game.comb, patch, blossom), order)
   sound.harvest(patch.size, fills_order: order is not none)
-  saves.record(next)
+  saves.record(@name, next)
 }
 
 // Takes back all but the first `kept` harvests.
 pub fn go_back(kept: Size) {
   motion.stop()
-  saves.record(@game.rewound(min(kept, @game.harvests.size)))
+  saves.record(@name, @game.rewound(min(kept, @game.harvests.size)))
 }
 
 pub fn undo() { go_back(max(@game.harvests.size - 1, 0)) }
+
+pub fn count_hint() { saves.count_hint(@name, @season.puzzle) }

@@ -2,8 +2,9 @@
 part of diary
 
 // What a tab is left with when a save fails: the diary that it couldn't save, and the seasons in
-// which it has harvested or gone back since its last save that worked.
-pub data Unsaved { diary: Diary = Diary(), games: Map<Text, Puzzle> = Map() }
+// which it has harvested or gone back since its last save that worked. Each of those has its
+// puzzle, so that the stored moves which its game will replace can be checked for damage.
+pub data Unsaved { diary: Diary = Diary(), played: Map<Text, Puzzle> = Map() }
 
 // Adds this play to the stored diary, which other tabs may have saved to meanwhile.
 pub fn Unsaved.over(self, stored: Diary) -> Diary {
@@ -16,17 +17,17 @@ pub fn Unsaved.over(self, stored: Diary) -> Diary {
 
   // It has this tab's game if this tab played one, and otherwise any stored game stands.
   claim every season, ours in @diary.entries {
-    if @games.has(season) { result.saved_moves(season) == ours.moves }
+    if @played.has(season) { result.saved_moves(season) == ours.moves }
   }
 
   claim every season, theirs in stored.entries {
-    if not @games.has(season) { result.saved_moves(season) == theirs.moves }
+    if not @played.has(season) { result.saved_moves(season) == theirs.moves }
   }
 
   var diary = copy stored
   for name, ours in @diary.entries {
     theirs = stored.entries.get(name) else ours
-    moves = if @games.has(name) { ours.moves } else { theirs.moves }
+    moves = if @played.has(name) { ours.moves } else { theirs.moves }
     diary.entries[name] = Entry { ..theirs.merged(ours), moves }
   }
 
