@@ -6,6 +6,7 @@ import ./focus
 import ./geometry
 import ./picture
 import ./play
+import ./presses { OnePressButton, ignore_held_enter }
 import ./replies
 import ./saves
 import ./walkthrough { Turn, turns_of }
@@ -35,17 +36,10 @@ fn ask() {
   @reply.give(turns_of(play.season))
 }
 
-// A double click or a held Enter is one press, or it would go on before the warning had been read.
 pub view Offer() {
   if @is_offered {
-    <button on.click={if event.click_count < 2 { ask() }} on.keydown={ignore_held_enter(event)}>
-      "Show the answer"
-    </button>
+    <OnePressButton on.press={ask()}>"Show the answer"</OnePressButton>
   }
-}
-
-fn ignore_held_enter(event: KeyEvent) {
-  if event.repeat and event.key == "Enter" { event.prevent_default() }
 }
 
 pub view Answer(turns: [Turn]) {

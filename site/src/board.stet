@@ -6,6 +6,7 @@ import ./hints
 import ./motion
 import ./picture
 import ./play
+import ./presses { is_repeat_click }
 
 // The one cell that Tab stops at is the last to have had the focus, if this comb has such a cell.
 var cursor: Cell = 0
@@ -93,7 +94,7 @@ fn finish_press(cell: Cell, event: PointerEvent) {
   harvests = if @finger is some(finger) {
     finger.shown.has(cell) and finger.game == play.game
   } else {
-    event.click_count < 2 and not event.touch
+    not is_repeat_click(event) and not event.touch
   }
 
   if harvests { play.harvest(cell) }

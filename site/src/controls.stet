@@ -2,6 +2,7 @@
 import icons { Icon }
 import ./hints
 import ./play
+import ./presses { OnePressButton }
 import ./words
 
 pub view Controls() {
@@ -30,20 +31,18 @@ view Status() {
   </div>
 }
 
-// It's one button in both of its jobs, so that it keeps the focus. A double click or a held
-// Enter is one press, or it would go on before the warning or the hint had been read.
+// It's one button in both of its jobs, so that it keeps the focus.
 view HintButton() {
-  <button
+  <OnePressButton
     class="hint"
     class.primary={hints.way_back is not none}
     disabled={play.game.is_won()}
-    on.click={if event.click_count < 2 { hints.follow_or_ask() }}
-    on.keydown={if event.repeat and event.key == "Enter" { event.prevent_default() }}
+    on.press={hints.follow_or_ask()}
   >
     if hints.way_back is some(kept) {
       "Back to {words.month_name(play.game.puzzle, kept)}"
     } else {
       <Icon name={icons.lightbulb}/>"Hint"
     }
-  </button>
+  </OnePressButton>
 }

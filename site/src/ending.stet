@@ -7,6 +7,7 @@ import ./art
 import ./motion
 import ./picker
 import ./play
+import ./presses { is_repeat_click }
 import ./progress { next_chapter }
 import ./rosette { Rosette }
 import ./saves
@@ -70,7 +71,7 @@ view Won(rosette: Rosette, on.browse) {
 
 // A second click is the rest of a double click on whatever brought the card up.
 view SeeComb() {
-  <button class="ghost small" on.click={if event.click_count < 2 { put_away() }}>
+  <button class="ghost small" on.click={if not is_repeat_click(event) { put_away() }}>
     <Icon name={icons.eye}/>"See the comb"
   </button>
 }
@@ -81,7 +82,7 @@ view Onward(on.browse) {
     <a
       class="button primary"
       href={play.link_to(next)}
-      on.click={if event.click_count >= 2 { event.prevent_default() }}
+      on.click={if is_repeat_click(event) { event.prevent_default() }}
     >
       "Next season"
     </a>
