@@ -1,9 +1,7 @@
 // The answer, for a player who has had enough. It says which harvests to make, so it's only shown
 // in a season that has had a hint, and otherwise counts as the first.
-import icons { Icon }
-import widgets/dialog
-import ./focus
 import ./geometry
+import ./modal { Modal }
 import ./picture
 import ./play
 import ./presses { OnePressButton, ignore_held_enter }
@@ -43,29 +41,19 @@ pub view Offer() {
 }
 
 pub view Answer(turns: [Turn]) {
-  <dialog.Dialog
+  // The Enter that opened this may still be down, and is now on Close.
+  <Modal
     class="answer"
-    aria-labelledby="answer-title"
+    title="One way to gold"
     on.close={@reply.clear()}
-    on.keydown={
-      focus.note_key()
-
-      // The Enter that opened this may still be down, and is now on Close.
-      ignore_held_enter(event)
-    }
+    on.keydown={ignore_held_enter(event)}
   >
-    <header>
-      <h2 id="answer-title">"One way to gold"</h2>
-      <button class="ghost icon" aria-label="Close" on.click={@reply.clear()}>
-        <Icon name={icons.x}/>
-      </button>
-    </header>
     <ol>
       for month, turn in turns key month {
         <li><Figure turn={turn} caption={words.caption(play.season.puzzle, month, turn)}/></li>
       }
     </ol>
-  </dialog.Dialog>
+  </Modal>
 }
 
 view Figure(turn: Turn, caption: Str) {

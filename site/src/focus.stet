@@ -9,7 +9,7 @@ import ./play
 // send the focus to a cell, since that aims at its patch.
 var is_by_key = false
 
-// A key event never leaves a dialog, so each dialog has to call this too.
+// A key event never leaves a dialog, so `Modal` calls this too.
 pub fn note_key() {
   if page.exists(":focus") { @is_by_key = true }
 }

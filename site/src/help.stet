@@ -1,12 +1,10 @@
 // The rules, with a worked example that's played by the game's own code.
-import icons { Icon }
-import widgets/dialog
 import widgets/shortcuts
 import ./almanac
 import ./commands
 import ./flow { Flow }
-import ./focus
 import ./geometry
+import ./modal { Modal }
 import ./motion
 import ./picture
 
@@ -15,18 +13,7 @@ const taken = before.patch_at(0)
 const after = before.repacked(taken, :lime)
 
 pub view Help(on.close) {
-  <dialog.Dialog
-    class="help"
-    aria-labelledby="help-title"
-    on.close={on.close()}
-    on.keydown={focus.note_key()}
-  >
-    <header>
-      <h2 id="help-title">"How to keep bees"</h2>
-      <button class="ghost icon" aria-label="Close" on.click={on.close()}>
-        <Icon name={icons.x}/>
-      </button>
-    </header>
+  <Modal class="help" title="How to keep bees" on.close={on.close()}>
     <ol>
       <Step
         title="Harvest a patch"
@@ -64,7 +51,7 @@ pub view Help(on.close) {
       <p>"On the comb, the arrow keys move and Enter harvests. Escape puts the last card away."</p>
       <shortcuts.Sheet commands={commands.all}/>
     </div>
-  </dialog.Dialog>
+  </Modal>
 }
 
 view Step(title: Str, text: Str, children: view()) {

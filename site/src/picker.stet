@@ -1,13 +1,11 @@
 // The dialog in which to choose a season.
-import icons { Icon }
 import locale
 import router
-import widgets/dialog
 import ./almanac { chapters }
 import ./art
 import ./choice { ChapterIndex, Choice }
-import ./focus
 import ./geometry
+import ./modal { Modal }
 import ./picture
 import ./play
 import ./progress { chapter_rosette }
@@ -17,18 +15,7 @@ import ./wild { Grade }
 pub view Picker(on.close) {
   var today = locale.local_date(Clock.now())
 
-  <dialog.Dialog
-    class="picker"
-    aria-labelledby="picker-title"
-    on.close={on.close()}
-    on.keydown={focus.note_key()}
-  >
-    <header>
-      <h2 id="picker-title">"Choose a season"</h2>
-      <button class="ghost icon" aria-label="Close" on.click={on.close()}>
-        <Icon name={icons.x}/>
-      </button>
-    </header>
+  <Modal class="picker" title="Choose a season" on.close={on.close()}>
     <ol>
       for index in 0..chapters.size {
         <li><ChapterLink index={index} on.pick={on.close()}/></li>
@@ -65,7 +52,7 @@ pub view Picker(on.close) {
         </div>
       </section>
     </div>
-  </dialog.Dialog>
+  </Modal>
 }
 
 pub fn open_wild_comb(grade: Grade) {
