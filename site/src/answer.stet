@@ -61,7 +61,7 @@ view Figure(turn: Turn, caption: Str) {
 
   <figure>
     <svg
-      viewBox={geometry.view_box(@frame, 0.2)}
+      viewBox={geometry.view_box(@frame, geometry.room_for_rim)}
       role="img"
       aria-label="Take the patch at {geometry.address(@frame, turn.patch[0])}"
     >

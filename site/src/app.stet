@@ -36,7 +36,7 @@ var listener = shortcuts.Listener()
 fn run(command: Action) {
   match command {
     :undo => play.undo()
-    :start_over => play.go_back(0)
+    :start_over => play.start_over()
     :hint => hints.ask()
     :seasons => @overlay = :picker
     :help => @overlay = :help

@@ -14,7 +14,7 @@ pub view Controls() {
       <button disabled={@is_untouched} on.click={play.undo()}>
         <Icon name={icons.undo_2}/>"Undo"
       </button>
-      <button disabled={@is_untouched} on.click={play.go_back(0)}>
+      <button disabled={@is_untouched} on.click={play.start_over()}>
         <Icon name={icons.rotate_ccw}/>"Start over"
       </button>
       <HintButton/>

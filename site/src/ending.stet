@@ -58,7 +58,9 @@ view Won(rosette: Rosette, on.browse) {
   </Remark>
   <div class="row">
     <Onward on.browse={on.browse()}/>
-    if rosette == :blue { <button on.click={play.go_back(0)}>"Try for gold"</button> }
+    if rosette == :blue {
+      <button on.click={play.start_over()}>"Try for gold"</button>
+    }
     <answer.Offer/>
   </div>
   <div class="row asides">
@@ -101,7 +103,7 @@ view Lost() {
     "Still wanted: {@unfilled.join(", ")}. There is a way, and the bees don’t mind trying again."
   </Remark>
   <div class="row">
-    <button class="primary" on.click={play.go_back(0)}>"Try again"</button>
+    <button class="primary" on.click={play.start_over()}>"Try again"</button>
     <answer.Offer/>
   </div>
   <SeeComb/>

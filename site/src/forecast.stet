@@ -19,7 +19,7 @@ pub view Forecast() {
         "Look ahead"
       }
     </h2>
-    <svg viewBox={geometry.view_box(@frame, 0.2)} aria-hidden="true">
+    <svg viewBox={geometry.view_box(@frame, geometry.room_for_rim)} aria-hidden="true">
       <picture.Wax frame={@frame}/>
       if play.forecast is some(after) {
         <picture.Patches comb={after.comb} orders={after.ready_orders()}/>

@@ -110,7 +110,8 @@ pub fn track(frame: Frame, path: Path, has_bee: Bool) -> Text {
   "M {points.map(point => point.pair()).join(" L ")}"
 }
 
-// How many rings of margin a picture needs if it shows the bees at the gates.
+// How many rings of margin a picture needs for its rim alone, or for the bees at the gates too.
+pub const room_for_rim = 0.2
 pub const room_for_bees = 0.8
 
 // The far corner of a box that holds the comb, and `margin` more rings around it.

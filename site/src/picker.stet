@@ -69,7 +69,7 @@ view ChapterLink(index: ChapterIndex, on.pick) {
     aria-current={if play.choice == :chapter(index) { "page" }}
     on.click={on.pick()}
   >
-    <svg viewBox={geometry.view_box(@comb.frame, 0.2)} aria-hidden="true">
+    <svg viewBox={geometry.view_box(@comb.frame, geometry.room_for_rim)} aria-hidden="true">
       <picture.Thumbnail comb={@comb}/>
     </svg>
     <span>"{index + 1}. {chapters[index].title}"</span>

@@ -76,5 +76,6 @@ pub fn go_back(kept: Size) {
 }
 
 pub fn undo() { go_back(max(@game.harvests.size - 1, 0)) }
+pub fn start_over() { go_back(0) }
 
 pub fn count_hint() { saves.count_hint(@name, @season.puzzle) }
