@@ -2,6 +2,28 @@
 
 @palette { color: #b8690f; gray: warm }
 
+/* The layouts. With no media query, the page has three columns: the calendar, the comb and the
+   jars. A layout that's indented applies only within the one above it, and builds on that.
+
+   compact          Up to 56rem wide, or up to 64rem if it's upright or at most 32rem high, as on a
+                    phone or an upright tablet. The comb goes between the calendar and the jars.
+                    It's here, and in app.css, calendar.css, controls.css, forecast.css and
+                    orders.css.
+     short          At most 46rem both ways, or at most 32rem high. The season's note is left out.
+                    It's in app.css.
+     small card     At most 56rem both ways, or at most 32rem high. The ending card shrinks. It's
+                    in ending.css.
+     side by side   At least 40rem wide and at most 32rem high, as on a phone that's on its side,
+                    or else a half screen. The comb is left of the rest. It's in app.css and
+                    meadow.css.
+       half screen  Over 46rem and up to 56rem wide, over 32rem high and not upright. The look
+                    ahead goes under the jars. It's in app.css.
+
+   A query can't be shared, since the build leaves custom media to the browser. So each copy has a
+   comment that names its layout. Change all of its copies together, and if you move one of these
+   limits, move it in each layout that has it. styles.tests compares the copies, and layout.tests
+   tries the windows. */
+
 :root {
   --font-heading: "Iowan Old Style", "Palatino Linotype", Palatino, Georgia, "Liberation Serif", serif;
   --radius: 0.7rem;
@@ -44,6 +66,7 @@ dialog > header h2 { margin: 0; font-size: 1.5rem; }
 
 .panel > h2 { margin: 0 0 0.6rem; font-size: 1.15rem; }
 
+/* Layout: compact. */
 @media (max-width: 56rem), (max-width: 64rem) and ((orientation: portrait) or (max-height: 32rem)) {
   .panel { padding: 0.35rem; border-radius: 0.8rem; }
   .panel > h2 { margin: 0 0 0.2rem; font-size: 0.95rem; text-align: center; }

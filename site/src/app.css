@@ -1,3 +1,5 @@
+/* The top of style.css lists the layouts. */
+
 .page {
   position: relative;
   isolation: isolate;
@@ -51,8 +53,7 @@ main {
 
 .note { color: var(--soft-ink); }
 
-/* Where three columns would squeeze the comb, as on a phone or an upright tablet, it goes between
-   the calendar and the jars. */
+/* Layout: compact. Three columns would squeeze the comb here. */
 @media (max-width: 56rem), (max-width: 64rem) and ((orientation: portrait) or (max-height: 32rem)) {
   .masthead { gap: 0.25rem; padding: 0.15rem 0.6rem; }
   h1 { --token-size: 1.6rem; font-size: 1.2rem; }
@@ -84,13 +85,12 @@ main {
   .note { grid-column: 1 / -1; font-size: 0.8rem; line-height: 1.3; }
 }
 
-/* On a short screen, the season's note gives way. */
+/* Layout: short. */
 @media (max-width: 46rem) and (max-height: 46rem), (max-width: 64rem) and (max-height: 32rem) {
   .note { display: none; }
 }
 
-/* On a phone that's on its side, or in half of a laptop's screen, the comb has the full height, and
-   the rest goes beside it. */
+/* Layout: side by side. The comb has the full height. */
 @media (min-width: 40rem) and (max-width: 64rem) and (max-height: 32rem),
   (46rem < width <= 56rem) and (orientation: landscape) {
   main {
@@ -106,7 +106,7 @@ main {
   .after { align-content: stretch; }
 }
 
-/* That half screen is tall enough for the look ahead to go under the jars. */
+/* Layout: half screen. It's tall enough for the look ahead to go under the jars. */
 @media (46rem < width <= 56rem) and (height > 32rem) and (orientation: landscape) {
   .after { grid-template-columns: minmax(0, 1fr); }
 }

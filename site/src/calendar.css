@@ -29,6 +29,7 @@ li[aria-current] small { color: inherit; }
 .past .blossom { font-weight: 400; }
 .past :global(.token) { opacity: 0.4; scale: 0.75; }
 
+/* Layout: compact. */
 @media (max-width: 56rem), (max-width: 64rem) and ((orientation: portrait) or (max-height: 32rem)) {
   ol { grid-auto-flow: column; grid-auto-columns: minmax(0, 1fr); }
   

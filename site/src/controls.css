@@ -11,6 +11,7 @@
 /* Its width doesn't depend on its words, or going back would slide Start over under the finger. */
 .hint { flex: 1 1 6rem; min-width: 0; max-width: 9.5rem; white-space: normal; }
 
+/* Layout: compact. */
 @media (max-width: 56rem), (max-width: 64rem) and ((orientation: portrait) or (max-height: 32rem)) {
   .controls { gap: 0; }
 

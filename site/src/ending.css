@@ -36,7 +36,7 @@ p { margin: 0; }
 .asides { gap: 0; margin-inline: -1.4rem; }
 .asides :global(button) { padding-inline: 0.4rem; }
 
-/* On a phone, the card keeps clear of the calendar and the notice. */
+/* Layout: small card. It keeps clear of the calendar and the notice. */
 @media (max-width: 56rem) and (max-height: 56rem), (max-width: 64rem) and (max-height: 32rem) {
   .ending { gap: 0.4rem; padding-block: 0.75rem 0.4rem; }
   .ending h2 { font-size: 1.5rem; }

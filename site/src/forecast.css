@@ -13,6 +13,7 @@ p { min-height: 2lh; margin: 0.5rem 0 0; color: var(--soft-ink); text-align: cen
 @media (hover: hover) { .by-finger { display: none; } }
 @media (hover: none) { .by-mouse { display: none; } }
 
+/* Layout: compact. */
 @media (max-width: 56rem), (max-width: 64rem) and ((orientation: portrait) or (max-height: 32rem)) {
   /* The words go beside the picture, to save height. */
   .forecast {

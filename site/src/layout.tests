@@ -369,8 +369,8 @@ test "on each side of a change of layout, the comb and the panels are in their p
   set_time_limit(2m)
   tab = open_tab("/?season=12")
   for (width, height, layout) in [
-    (736, 700, "one column"),
-    (1024, 1200, "one column"),
+    (736, 700, "compact"),
+    (1024, 1200, "compact"),
     (737, 700, "half screen"),
     (896, 700, "half screen"),
     (897, 700, "three columns"),
@@ -380,7 +380,7 @@ test "on each side of a change of layout, the comb and the panels are in their p
     (comb, calendar) = (tab.bounding_box(css(".board .rim")), tab.bounding_box(css(".calendar")))
     (jars, look_ahead) = (tab.bounding_box(css(".orders")), tab.bounding_box(css(".forecast")))
     match layout {
-      "one column" => {
+      "compact" => {
         expect is_above(calendar, comb) and is_above(comb, jars)
         expect is_left_of(jars, look_ahead) and look_ahead.y == jars.y
       }

@@ -18,7 +18,7 @@
 .flower { fill: light-dark(#8fae5a, #43602f); scale: 0.45; transition: fill 1s, scale 1s; }
 .in-flower .flower { fill: var(--honey-deep); scale: 1.15; }
 
-/* Where they're beside the comb, the words and buttons lie over the hives. */
+/* Layout: side by side. The words and buttons lie over the hives. */
 @media (min-width: 40rem) and (max-width: 64rem) and (max-height: 32rem),
   (46rem < width <= 56rem) and (orientation: landscape) {
   .meadow { opacity: 0.35; }

@@ -54,6 +54,7 @@ text { fill: var(--honey-ink); font: 700 21px var(--font-sans); text-anchor: mid
 .filled .emblem { fill: var(--honey-deep); opacity: 1; }
 .filled text { fill: #33200d; }
 
+/* Layout: compact. */
 @media (max-width: 56rem), (max-width: 64rem) and ((orientation: portrait) or (max-height: 32rem)) {
   .orders { display: grid; grid-template-rows: auto 1fr; align-items: center; }
   ul { --jar-height: min(13vmin, 6rem); }
