@@ -84,7 +84,7 @@ Nothing tests what the chimes sound like, and the page hasn't been tried with a 
 
 ## Rules that must always hold
 
-1. Only a win made before that season's first hint earns a star, whatever is done on the page. Once a hint has been saved, that goes for every tab. An earned star is never lost or made worse.
+1. Only a win made before that season's first hint earns a star, whatever is done on the page, in any tab. The one limit is a hint that was never saved, as under "Saving". An earned star is never lost or made worse.
 2. Until a hint is taken, the page never says which harvest to make, or which one lost the game.
 3. Every step of a hint is true, and only the third points to a patch.
 4. Harvesting the answer's outlined patches in order, from the start, gives just the combs pictured and wins a gold rosette.
@@ -133,7 +133,7 @@ Limit: if Hint's warning is showing when the answer is seen, it stays until the 
 ### The mouse, touch and keys
 
 - On Hint and "Show the answer", a held key is one press, and so is whatever the browser counts as a double or triple click or tap. A mouse's double click is also one click on the comb, and on anything that lies over it.
-- Hint's button is always as wide as "Back to September", so a second tap at that spot never presses Undo or Start over. A slow one is a press of Hint.
+- Hint's button is always as wide as "Back to September", so Undo and Start over never move under it, and a second tap or click at that spot never presses either. A slow one is a press of Hint.
 - Enter and Space harvest the focused cell's patch only if the look ahead is showing it. If the mouse has moved that elsewhere, the first press brings it back.
 - A finger's tap harvests only the patch that the look ahead was showing as the finger came down. If the game changes before it lifts, it only looks.
 - When a key press removes or disables what had the focus, or opens another season, the focus goes to the comb, or to the ending card if one is showing. That press harvests nothing, even if it's held. A mouse or a finger never sends the focus there.
